@@ -1,0 +1,21 @@
+# Notes
+
+## Open questions
+- **What is the total loss of a curve that also gains mass?** It's taken to be the first mass less
+  the last. So that the steps never add up to more, they count only mass that lies between those
+  two, and count it once. A curve that goes from 100 to 80 and back up to 90 has a step of 10, and
+  one that ends heavier than it began has no steps.
+- **Which onsets are averaged together?** A material's first steps are, then its second steps, and
+  so on. If one curve has an extra early step, such as moisture, its later steps are averaged with
+  the wrong ones. The table shows how many curves went into each average, so that this can be seen.
+- **Where does a fault's index start?** At 0, for the first row of data. It names the point that's
+  colder than the one before. The message gives the line of the file too.
+- **What does a run's file look like?** The spec doesn't say, so README.md defines a format.
+
+## Rules that must always hold
+1. The steps of a curve are listed in order of temperature, and never overlap.
+2. The steps of a curve never lose more between them than the curve lost in all.
+3. A curve whose temperature ever falls is rejected, and I'm told the first point where it does.
+4. A tally never counts half a curve. Its curves, steps and onsets change together.
+5. Every run is either counted once, under its own material, or listed as rejected with a reason.
+6. The final table is the same however the curves were shared among the tasks.
