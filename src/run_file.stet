@@ -1,0 +1,118 @@
+// Reads the text of one run, which is a CSV table below some comment lines:
+//
+//     # material: Calcium oxalate
+//     temperature,mass
+//     25.0,10.02
+import csv
+import unicode
+import ./curve { Amount, Curve, Degrees, Mass, Point, Temperature }
+
+pub data Run { material: Text, curve: Curve }
+
+// Lines count from 1, and the index of a point from 0.
+pub type Problem =
+  | no_material
+  | second_material(line: Int)
+  | bad_csv(line: Int, kind: csv.ErrorKind)
+  | no_column(name: Text)
+  | bad_temperature(line: Int)
+  | bad_mass(line: Int)
+  | cools(index: Int, line: Int)
+  | never_heats
+  | no_starting_mass
+
+pub fn Problem.message(self) -> Text {
+  match self {
+    :no_material => "no \"# material: NAME\" line above the data"
+    :second_material(line) => "line {line}: the material is given twice"
+    :bad_csv(line, kind) => "line {line}: {kind.message()}"
+    :no_column(name) => "no column named {name}"
+    :bad_temperature(line) => "line {line}: the temperature isn't a number from -273.15 to 1e6"
+    :bad_mass(line) => "line {line}: the mass isn't a number from -1e9 to 1e9"
+    :cools(index, line) => "temperature decreases at index {index} (line {line})"
+    :never_heats => "the temperature never rises"
+    :no_starting_mass => "the first mass isn't above zero"
+  }
+}
+
+pub fn parse(text: Str) -> Run {
+  (comments, table_text) = split_comments(text.trim_prefix("\u{feff}"))
+  material = find_material(comments)
+  rows = read_rows(table_text, comments.size) catch csv.ParseError { line, kind } {
+    fail Problem.bad_csv(comments.size + line, kind)
+  }
+
+  measured = Curve(rows.points) catch fault {
+    fail match fault {
+      :cools(index) => Problem.cools(index, rows.lines[index])
+      :never_heats => Problem.never_heats
+      :no_starting_mass => Problem.no_starting_mass
+    }
+  }
+
+  Run { material, curve: measured }
+}
+
+// Returns the comments and blank lines at the top of the text, and all that follows them.
+fn split_comments(text: Str) -> (List<Str>, Str) {
+  var comments = List<Str>(), rest = text
+  while not rest.is_empty() {
+    (line, after) = rest.cut('\n')
+    if not (line.starts_with("#") or line.is_blank()) { break }
+    comments.push(line)
+    rest = after else ""
+  }
+
+  (comments, rest)
+}
+
+// The name keeps its case, since Co and CO are different materials.
+fn find_material(comments: [Str]) -> Text {
+  var material: Str? = none
+  for index, comment in comments {
+    (key, some(value)) = comment.trim_prefix("#").cut(':') else continue
+    if not key.trim().equals_no_case_ascii("material") { continue }
+    if material is not none { fail Problem.second_material(index + 1) }
+    material = unicode.trim(value)
+  }
+
+  if material is some(name) and not name.is_empty() { return name }
+  fail Problem.no_material
+}
+
+// The points of a run, and the line of the file that each came from.
+type Rows { points: List<Point> = [], lines: List<Int> = [] }
+
+fn read_rows(table_text: Str, lines_above: Size) -> Rows {
+  var reader = csv.named_reader(table_text, ',')
+  reader.rename_columns(name => name.trim().lower_ascii())
+  temperature_column = find_column(reader.names, "temperature")
+  mass_column = find_column(reader.names, "mass")
+
+  var rows = Rows {}
+  while reader.next() {
+    line = lines_above + reader.line
+    temperature =
+      parse_temperature(reader.row[temperature_column]) else fail Problem.bad_temperature(line)
+    mass = parse_mass(reader.row[mass_column]) else fail Problem.bad_mass(line)
+    rows.points.push(Point { temperature, mass })
+    rows.lines.push(line)
+  }
+
+  rows
+}
+
+fn find_column(names: [Text], name: Str) -> Size {
+  names.find_where(heading => heading == name) else fail Problem.no_column(name)
+}
+
+fn parse_temperature(cell: Str) -> Temperature? { Temperature.of(try parse_number<Degrees>(cell)) }
+
+fn parse_mass(cell: Str) -> Mass? { Mass.of(try parse_number<Amount>(cell)) }
+
+// Programs that export floats write numbers such as 25.300000000000004, so extra places are
+// rounded.
+fn parse_number<D: Decimal>(cell: Str) -> D? {
+  digits = cell.trim()
+  D.read(digits) else D.from_float(try digits.to_float(), :half_even)
+}

@@ -1,0 +1,57 @@
+fn with_rows(rows: Str) -> Text { "# material: Gypsum\ntemperature,mass\n{rows}" }
+
+fn why_rejected(text: Str) -> Text {
+  _ = parse(text) catch problem { return problem.message() }
+  "accepted"
+}
+
+test "a run has a material and a curve" {
+  run = parse(with_rows("25,10\n30.5,9.75\n"))
+  expect run.material == "Gypsum"
+  expect run.curve.points
+    == [Point { temperature: 25, mass: 10 }, Point { temperature: 30.5, mass: 9.75 }]
+}
+
+test "an export may have other comments and columns, spaces, CR LF and a byte-order mark" {
+  run = parse(
+    "\u{feff}# Operator: Ann\r\n\r\n#Material : PVC: batch 7 \r\n"
+      + "Time, Mass ,Temperature\r\n0, 1e1 ,25\r\n\r\n1,\"9\",25.300000000000004"
+  )
+  expect run.material == "PVC: batch 7"
+  expect run.curve.points
+    == [Point { temperature: 25, mass: 10 }, Point { temperature: 25.3, mass: 9 }]
+}
+
+test "a curve that cools is rejected with the index and the line of its first fault" {
+  expect why_rejected(with_rows("25,10\n\n30,9\n29,8\n20,7\n"))
+    == "temperature decreases at index 2 (line 6)"
+}
+
+test why_rejected {
+  ""                                  => "no \"# material: NAME\" line above the data"
+  "# material: \ntemperature,mass\n"  => "no \"# material: NAME\" line above the data"
+  "# material: A\n# material: B\n"    => "line 2: the material is given twice"
+  "# material: A"                     => "no column named temperature"
+  "# material: A\ntemperature,weight" => "no column named mass"
+  with_rows("25,\"10\n")              => "line 3: a quote isn't closed"
+  with_rows("")                       => "the temperature never rises"
+  with_rows("25,0\n30,0\n")           => "the first mass isn't above zero"
+  with_rows("-273.15,1e9\n1e6,-1e9")  => "accepted"
+}
+
+test "a short row is rejected" {
+  expect parse(with_rows("25,10\n30\n")) fails :bad_csv(4, :wrong_cell_count)
+}
+
+test "a cell that isn't a number in range is rejected with its line" {
+  cell = each("", "hot", "nan", "inf", "1e300", "-2e9")
+  expect why_rejected(with_rows("25,10\n{cell},9\n"))
+    == "line 4: the temperature isn't a number from -273.15 to 1e6"
+  expect why_rejected(with_rows("25,10\n30,{cell}\n"))
+    == "line 4: the mass isn't a number from -1e9 to 1e9"
+}
+
+test "any curve that's written out reads back the same" (written: Curve) {
+  rows = written.points.map(point => "{point.temperature},{point.mass}\n").join("")
+  expect parse(with_rows(rows)).curve.points == written.points
+}
