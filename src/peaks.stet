@@ -1,0 +1,71 @@
+// Finds where the rate of loss peaks in a smoothed curve, and how far each peak reaches.
+import ./taut_string { Stretch }
+
+// A peak ends where the rate is back down to the background, plus this share of its height.
+const tail_height = 0.002
+
+// The loss runs from index `from` to index `to`, and is fastest between `top` and `top + 1`.
+pub data Peak { from: Size, top: Size, to: Size } where from <= top < to
+
+// Returns the peaks in order. Wiggles of up to `noise` in the levels don't make a peak, and nor
+// does a rate that's highest at either end.
+pub fn find(levels: [F64], noise: F64) -> List<Peak> {
+  require not levels.is_empty()
+
+  rates = List.filled_by(levels.size - 1, index => levels[index] - levels[index + 1])
+  stretches = taut_string.pull_tight(levels, noise)
+  background = background_rate(rates, stretches)
+  split_at_valleys(rates, stretches).map(peak => trim_tails(peak, levels, background))
+}
+
+// Each peak reaches to the slowest point between it and the next, or else to the end of the curve.
+fn split_at_valleys(rates: [F64], stretches: [Stretch]) -> List<Peak> {
+  var peaks = List<Peak>(), from = 0, top: Size? = none
+  for index in 1..stretches.size {
+    stretch = stretches[index]
+    match (stretches[index - 1].bend, stretch.bend) {
+      (:steepens, :flattens) => top = lowest(stretch.from, stretch.to, at => -rates[at])
+      (:flattens, :steepens) => {
+        valley = lowest(stretch.from, stretch.to, at => rates[at])
+        if top.take() is some(at) { peaks.push(Peak { from, top: at, to: valley }) }
+        from = valley
+      }
+      else => {}
+    }
+  }
+
+  if top is some(at) { peaks.push(Peak { from, top: at, to: rates.size }) }
+  peaks
+}
+
+// Returns the steady loss that goes on between steps, as when a balance drifts. That's the median
+// rate along the quietest stretch.
+fn background_rate(rates: [F64], stretches: [Stretch]) -> F64 {
+  quietest = stretches.min_by(stretch => stretch.rate) else return 0.0
+  sorted = rates[quietest.from..quietest.to].sorted_by(rate => rate)
+  max(sorted[sorted.size / 2], 0.0)
+}
+
+// Cuts the plateaus off a peak, so that their drift isn't counted as its loss. This keeps the range
+// that loses the most beyond the cutoff rate, since noise crosses that rate many times.
+fn trim_tails(peak: Peak, levels: [F64], background: F64) -> Peak {
+  height = levels[peak.top] - levels[peak.top + 1] - background
+  cutoff = background + tail_height * height
+  Peak {
+    from: lowest(peak.from, peak.top + 1, at => -(levels[at] + cutoff * F64(at))),
+    top: peak.top,
+    to: lowest(peak.top + 1, peak.to + 1, at => levels[at] + cutoff * F64(at)),
+  }
+}
+
+// Returns the first index in `from..to` that has the lowest score.
+fn lowest(from: Size, to: Size, score: fn(Size) -> F64) -> Size {
+  require from < to
+
+  var best = from
+  for at in from + 1..to {
+    if score(at) < score(best) { best = at }
+  }
+
+  best
+}
