@@ -1,0 +1,65 @@
+// Turns the peaks in a curve's rate of loss into steps, each with an onset, an end and a mass lost.
+import ./curve { Amount, Curve, Degrees, Mass, Temperature }
+import ./peaks { Peak }
+import ./smoothing { Window }
+
+pub data Step { onset: Temperature, end: Temperature, loss: Amount }
+
+pub type Percent = F64 where 0.0 < it <= 100.0, "must be above 0, and at most 100"
+
+// `min_loss` is the smallest loss that counts as a step, as a percentage of the starting mass.
+pub data Settings { window: Window, min_loss: Percent }
+
+pub fn find(curve: Curve, settings: Settings) -> List<Step> {
+  levels = smoothing.smooth(curve, settings.window)
+  min_fraction = settings.min_loss / 100.0
+
+  // The string cuts `noise` off each end of a step, so this leaves half of the smallest one to see.
+  found = peaks.find(levels, noise: min_fraction / 4.0)
+
+  // If a curve also gains mass, its drops add up to more than its total loss. So a step only counts
+  // mass that's still gone at the end of the run, and that no earlier step has counted.
+  final_mass = min(curve.last().mass, curve.first().mass)
+  var steps = List<Step>(), uncounted_from = curve.first().mass
+  for peak in found {
+    before = mass_between(curve, levels[peak.from], final_mass, uncounted_from)
+    after = mass_between(curve, levels[peak.to], final_mass, before)
+    if F64(before - after) / F64(curve.first().mass) < min_fraction or before == after { continue }
+
+    (onset, end) = extrapolate(curve, levels, peak)
+    steps.push(Step { onset, end, loss: before - after })
+    uncounted_from = after
+  }
+
+  steps
+}
+
+// Returns the mass at a level, or the nearer of `low` and `high` if it's outside them.
+fn mass_between(curve: Curve, level: F64, low: Mass, high: Mass) -> Mass {
+  require low <= high
+
+  Amount.units(
+    (level * F64(curve.first().mass.units)).round().to_int_clamped(low.units, high.units)
+  )
+}
+
+// Returns the extrapolated onset and end. They're where the tangent at the steepest point crosses
+// the mass before the step, and the mass after it.
+fn extrapolate(curve: Curve, levels: [F64], peak: Peak) -> (Temperature, Temperature) {
+  rate = (levels[peak.top] - levels[peak.top + 1]) / smoothing.cell_width(curve)
+  lead = (levels[peak.from] - levels[peak.top]) / rate
+  lag = (levels[peak.top + 1] - levels[peak.to]) / rate
+
+  // A shoulder can be steeper than the top that was chosen, and the tangent then overshoots.
+  start = smoothing.temperature_at(curve, peak.from)
+  top_start = smoothing.temperature_at(curve, peak.top)
+  top_end = smoothing.temperature_at(curve, peak.top + 1)
+  finish = smoothing.temperature_at(curve, peak.to)
+  (top_start - at_most(lead, top_start - start), top_end + at_most(lag, finish - top_end))
+}
+
+fn at_most(degrees: F64, limit: Degrees) -> Degrees {
+  require limit >= 0
+
+  Degrees.units((degrees * F64(Degrees(1).units)).round().to_int_clamped(0, limit.units))
+}
