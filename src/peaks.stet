@@ -7,10 +7,18 @@ const tail_height = 0.002
 // The loss runs from index `from` to index `to`, and is fastest between `top` and `top + 1`.
 pub data Peak { from: Size, top: Size, to: Size } where from <= top < to
 
+// Each peak ends before any later one starts, and none goes past index `last`.
+pub spec fn in_order(peaks: [Peak], last: Int) -> Bool {
+  (every peak in peaks { peak.to <= last }) and every j in 0..peaks.size {
+    every i in 0..j { peaks[i].to <= peaks[j].from }
+  }
+}
+
 // Returns the peaks in order. Wiggles of up to `noise` in the levels don't make a peak, and nor
 // does a rate that's highest at either end.
 pub fn find(levels: [F64], noise: F64) -> List<Peak> {
   require not levels.is_empty()
+  claim in_order(result, levels.size - 1)
 
   rates = List.filled_by(levels.size - 1, index => levels[index] - levels[index + 1])
   stretches = taut_string.pull_tight(levels, noise)
@@ -20,8 +28,14 @@ pub fn find(levels: [F64], noise: F64) -> List<Peak> {
 
 // Each peak reaches to the slowest point between it and the next, or else to the end of the curve.
 fn split_at_valleys(rates: [F64], stretches: [Stretch]) -> List<Peak> {
+  proved require taut_string.in_order(stretches, rates.size)
+  claim in_order(result, rates.size)
+
   var peaks = List<Peak>(), from = 0, top: Size? = none
   for index in 1..stretches.size {
+    invariant in_order(peaks, from)
+    invariant from == 0 or from < stretches[index - 1].to
+
     stretch = stretches[index]
     match (stretches[index - 1].bend, stretch.bend) {
       (:steepens, :flattens) => top = lowest(stretch.from, stretch.to, at => -rates[at])
@@ -49,6 +63,8 @@ fn background_rate(rates: [F64], stretches: [Stretch]) -> F64 {
 // Cuts the plateaus off a peak, so that their drift isn't counted as its loss. This keeps the range
 // that loses the most beyond the cutoff rate, since noise crosses that rate many times.
 fn trim_tails(peak: Peak, levels: [F64], background: F64) -> Peak {
+  claim peak.from <= result.from and result.to <= peak.to
+
   height = levels[peak.top] - levels[peak.top + 1] - background
   cutoff = background + tail_height * height
   Peak {
@@ -61,6 +77,7 @@ fn trim_tails(peak: Peak, levels: [F64], background: F64) -> Peak {
 // Returns the first index in `from..to` that has the lowest score.
 fn lowest(from: Size, to: Size, score: fn(Size) -> F64) -> Size {
   require from < to
+  claim from <= result < to
 
   var best = from
   for at in from + 1..to {

@@ -11,6 +11,22 @@ pub type Percent = F64 where 0.0 < it <= 100.0, "must be above 0, and at most 10
 pub data Settings { window: Window, min_loss: Percent }
 
 pub fn find(curve: Curve, settings: Settings) -> List<Step> {
+  // The steps are ordered by temperature, and never overlap.
+  claim every step in result { step.onset <= step.end }
+  claim every j in 0..result.size {
+    every i in 0..j { result[i].end <= result[j].onset }
+  }
+
+  // Their losses add up to no more than the curve's total loss.
+  claim result.sum(step => step.loss) <= max(curve.first().mass - curve.last().mass, 0)
+
+  // No step is at a temperature that the run never reached, and none hides a gain in mass.
+  claim every step in result {
+    curve.first().temperature <= step.onset and step.end <= curve.last().temperature
+  }
+
+  claim every step in result { step.loss > 0 }
+
   levels = smoothing.smooth(curve, settings.window)
   min_fraction = settings.min_loss / 100.0
 
@@ -21,7 +37,13 @@ pub fn find(curve: Curve, settings: Settings) -> List<Step> {
   // mass that's still gone at the end of the run, and that no earlier step has counted.
   final_mass = min(curve.last().mass, curve.first().mass)
   var steps = List<Step>(), uncounted_from = curve.first().mass
-  for peak in found {
+  for index, peak in found {
+    invariant final_mass <= uncounted_from
+    invariant steps.sum(step => step.loss) <= curve.first().mass - uncounted_from
+    invariant every step in steps {
+      index > 0 and step.end <= smoothing.temperature_at(curve, found[index - 1].to)
+    }
+
     before = mass_between(curve, levels[peak.from], final_mass, uncounted_from)
     after = mass_between(curve, levels[peak.to], final_mass, before)
     if F64(before - after) / F64(curve.first().mass) < min_fraction or before == after { continue }
@@ -46,6 +68,9 @@ fn mass_between(curve: Curve, level: F64, low: Mass, high: Mass) -> Mass {
 // Returns the extrapolated onset and end. They're where the tangent at the steepest point crosses
 // the mass before the step, and the mass after it.
 fn extrapolate(curve: Curve, levels: [F64], peak: Peak) -> (Temperature, Temperature) {
+  claim smoothing.temperature_at(curve, peak.from) <= result.0 <= result.1
+  claim result.1 <= smoothing.temperature_at(curve, peak.to)
+
   rate = (levels[peak.top] - levels[peak.top + 1]) / smoothing.cell_width(curve)
   lead = (levels[peak.from] - levels[peak.top]) / rate
   lag = (levels[peak.top + 1] - levels[peak.to]) / rate

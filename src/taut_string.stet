@@ -9,12 +9,21 @@ pub type Bend = steepens | flattens | ends
 // A straight part of the string. `rate` is how far it falls from one index to the next.
 pub data Stretch { from: Size, to: Size, rate: F64, bend: Bend } where from < to
 
+// The stretches don't overlap, and none goes past index `last`.
+pub spec fn in_order(stretches: [Stretch], last: Int) -> Bool {
+  (every stretch in stretches { stretch.to <= last })
+    and every i in 1..stretches.size { stretches[i - 1].to <= stretches[i].from }
+}
+
 // Returns the string from the first level to the last, which stays within `slack` of them all.
 pub fn pull_tight(levels: [F64], slack: F64) -> List<Stretch> {
   require not levels.is_empty()
+  claim in_order(result, levels.size - 1)
 
   var stretches = List<Stretch>(), at = 0, height = levels[0]
   while at < levels.size - 1 {
+    invariant at <= levels.size - 1 and in_order(stretches, at)
+
     stretch = next_stretch(levels, slack, at, height)
     stretches.push(stretch)
     height -= stretch.rate * F64(stretch.to - at)
@@ -28,6 +37,7 @@ pub fn pull_tight(levels: [F64], slack: F64) -> List<Stretch> {
 // straight line could have. Once none is left, the string bends at whichever was in its way.
 fn next_stretch(levels: [F64], slack: F64, from: Size, height: F64) -> Stretch {
   require from < levels.size - 1
+  claim result.from == from and result.to < levels.size
 
   last = levels.size - 1
   var slowest = Stretch { from, to: last, rate: -F64.infinity(), bend: :flattens }
