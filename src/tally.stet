@@ -1,5 +1,4 @@
-// What's been found so far for each material. The only way to change a tally is to add a whole
-// curve.
+// What's been found so far for each material. A tally only changes by gaining a whole curve.
 import ./curve { Degrees }
 import ./steps { Step }
 
@@ -54,6 +53,8 @@ fn Tally.add_curve(edit self, found: [Step]) {
 pub type Tallies { pub readonly by_material: Map<Text, Tally> = Map() }
 
 pub fn Tallies.new() -> Tallies { Tallies {} }
+
+pub fn Tallies.snapshot(self) -> Tallies { self }
 
 // A material that has had no curves has an empty tally.
 pub fn Tallies.tally_of(self, material: Str) -> Tally { @by_material.get(material) else Tally {} }
