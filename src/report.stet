@@ -1,8 +1,9 @@
 // The text that the command prints.
 import printf
+import unicode
 import ./curve { Amount, Degrees, Mass }
 import ./steps { Step }
-import ./tally { Tally }
+import ./tally { Tallies, Tally }
 
 pub data Measured { material: Text, starting_mass: Mass, total_loss: Amount, steps: List<Step> }
 
@@ -29,4 +30,77 @@ type Tenths = Decimal(1)
 fn tenths(degrees: Degrees) -> Text {
   rounded = Tenths.from_decimal(degrees, :half_up) else panic("fewer places always fit")
   rounded.text()
+}
+
+// Returns the tables that end a run: every step, each material's tally, and the rejected runs.
+pub fn final_tables(outcomes: [(Text, Outcome)], tallies: Tallies) -> Text {
+  [steps_table(outcomes), materials_table(tallies), rejected_table(outcomes)].join("\n")
+}
+
+fn steps_table(outcomes: [(Text, Outcome)]) -> Text {
+  var rows = List<List<Text>>()
+  for (file, outcome) in outcomes {
+    :measured(measured) = outcome else continue
+    start = measured.starting_mass
+    for index, step in measured.steps {
+      place: List<Text> = [file, measured.material, "{index + 1}"]
+      rows.push(place + [tenths(step.onset), tenths(step.end)] + loss_cells(step.loss, start))
+    }
+
+    rows.push([file, measured.material, "total", "", ""] + loss_cells(measured.total_loss, start))
+  }
+
+  headings: List<Text> = ["File", "Material", "Step", "Onset °C", "End °C", "Mass lost", "% lost"]
+  section("Steps", headings, rows, [:left, :left, :right, :right, :right, :right, :right])
+}
+
+fn materials_table(tallies: Tallies) -> Text {
+  var rows = List<List<Text>>()
+  for material in tallies.by_material.keys().sorted() {
+    tally = tallies.tally_of(material)
+    averages = tally.onsets.map(onsets => "{tenths(onsets.average())} ({onsets.count})")
+    rows.push([material, "{tally.curves}", "{tally.steps}", averages.join(", ")])
+  }
+
+  headings: List<Text> = ["Material", "Curves", "Steps", "Average onsets °C (curves in each)"]
+  section("Materials", headings, rows, [:left, :right, :right])
+}
+
+fn rejected_table(outcomes: [(Text, Outcome)]) -> Text {
+  var rows = List<List<Text>>()
+  for (file, outcome) in outcomes {
+    if outcome is :rejected(reason) { rows.push([file, reason]) }
+  }
+
+  section("Rejected", ["File", "Reason"], rows, [])
+}
+
+fn section(
+  title: Str,
+  headings: List<Text>,
+  rows: List<List<Text>>,
+  sides: [unicode.Align],
+) -> Text {
+  if rows.is_empty() { return "{title}: none\n" }
+  "{title}\n{unicode.format_table([headings] + rows, sides)}"
+}
+
+// Returns a loss in the run's own unit, and as a percentage. Both are rounded down, so that the
+// printed steps can't add up to more than the printed total.
+fn loss_cells(loss: Amount, starting_mass: Mass) -> List<Text> {
+  require loss >= 0, starting_mass > 0
+
+  // Runs may be in grams or milligrams, so keep the places that show five digits of the sample.
+  dropped = ("{starting_mass.units}".size - 5).clamp(0, Amount.places)
+  [
+    with_places(loss.units / Int(10).pow(dropped), Amount.places - dropped),
+    with_places(i128(loss.units) * 10_000 / starting_mass.units, 2),
+  ]
+}
+
+// Formats a count of tenths, hundredths or the like.
+fn with_places(units: i128, places: Size) -> Text {
+  digits = "{units}".pad_start(places + 1, '0')
+  point = digits.size - places
+  if places == 0 { digits } else { "{digits[..point]}.{digits[point..]}" }
 }

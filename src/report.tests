@@ -1,0 +1,66 @@
+test loss_cells {
+  1.23456, 10                => ["1.234", "12.34"]
+  0.0012345, 0.01            => ["0.001234", "12.34"]
+  0, 100                     => ["0.00", "0.00"]
+  250_000.9, 1_000_000       => ["250000", "25.00"]
+  1_000_000_000, 0.000000001 => ["1000000000.000000000", "100000000000000000000.00"]
+}
+
+test "printed losses never add up to more than their printed total" (a: u32, b: u32, rest: u32) {
+  start = Amount.units(Int(a) + b + rest + 1)
+  printed = [Int(a), Int(b), Int(a) + b].map(units => {
+    loss_cells(Amount.units(units), start)
+      .map(cell => Amount.read(cell) else panic("it's a number"))
+  })
+
+  for column in 0..2 {
+    expect printed[0][column] + printed[1][column] <= printed[2][column]
+  }
+}
+
+test "the tables list every step, each material in order, and each rejected run" {
+  found: List<Step> = [
+    Step { onset: 100.04, end: 150.05, loss: 1.5 },
+    Step { onset: 600, end: 700, loss: 2 },
+  ]
+  var tallies = Tallies()
+  tallies.add_curve("Quartz", [])
+  tallies.add_curve("Gypsum", found)
+  outcomes: List<(Text, Outcome)> = [
+    ("a", :measured(Measured { material: "Quartz", starting_mass: 10, total_loss: 0, steps: [] })),
+    ("b", :rejected("the temperature never rises")),
+    (
+      "c",
+      :measured(Measured { material: "Gypsum", starting_mass: 20, total_loss: 4, steps: found }),
+    ),
+  ]
+
+  expect final_tables(outcomes, tallies) == """
+    Steps
+    File  Material   Step  Onset °C  End °C  Mass lost  % lost
+    a     Quartz    total                        0.000    0.00
+    c     Gypsum        1     100.0   150.1      1.500    7.50
+    c     Gypsum        2     600.0   700.0      2.000   10.00
+    c     Gypsum    total                        4.000   20.00
+
+    Materials
+    Material  Curves  Steps  Average onsets °C (curves in each)
+    Gypsum         1      2  100.0 (1), 600.0 (1)
+    Quartz         1      0
+
+    Rejected
+    File  Reason
+    b     the temperature never rises
+
+    """
+}
+
+test "a name can't send control characters to the terminal" {
+  measured = Measured { material: "\u{1b}[2J", starting_mass: 10, total_loss: 0, steps: [] }
+  var tallies = Tallies()
+  tallies.add_curve(measured.material, [])
+  printed = counted_line("\u{1b}a", measured, tallies.tally_of(measured.material))
+    + rejected_line("\u{1b}b", "why")
+    + final_tables([("\u{1b}a", :measured(measured)), ("\u{1b}b", :rejected("why"))], tallies)
+  expect not printed.contains("\u{1b}")
+}
