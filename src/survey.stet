@@ -14,9 +14,14 @@ pub data Survey { outcomes: List<(Text, Outcome)>, tallies: Tallies }
 // Returns the names of the runs in a folder, sorted. That's all but its hidden files and
 // subfolders.
 pub fn list_runs(folder: Path) -> List<Text> {
-  io.list(folder)
-    .filter(entry => entry.stat.kind != :folder and not entry.name.starts_with("."))
-    .map(entry => entry.name)
+  io.list_names(folder)
+    .filter(name => not name.starts_with(".") and not is_folder("{folder}/{name}"))
+}
+
+// A name that can't be looked up is kept as a run, so that it's rejected with the reason.
+fn is_folder(path: Path) -> Bool {
+  stat = io.stat(path) catch _ { return false }
+  stat?.kind == :folder
 }
 
 pub fn run(folder: Path, files: [Text], settings: Settings) -> Survey {
