@@ -29,9 +29,7 @@ pub fn find(curve: Curve, settings: Settings) -> List<Step> {
 
   levels = smoothing.smooth(curve, settings.window)
   min_fraction = settings.min_loss / 100.0
-
-  // The string cuts `noise` off each end of a step, so this leaves half of the smallest one to see.
-  found = peaks.find(levels, noise: min_fraction / 4.0)
+  found = peaks.find(levels, noise_allowance(curve, min_fraction))
 
   // If a curve also gains mass, its drops add up to more than its total loss. So a step only counts
   // mass that's still gone at the end of the run, and that no earlier step has counted.
@@ -54,6 +52,13 @@ pub fn find(curve: Curve, settings: Settings) -> List<Step> {
   }
 
   steps
+}
+
+// Returns how large a wiggle to ignore. Too much would hide a small step beside a large one, so it
+// follows the curve's own scatter. The lower limit is for noise that scatter misses, such as a
+// slow wobble. The upper one is for sparse curves, whose real bends look like scatter.
+fn noise_allowance(curve: Curve, min_fraction: F64) -> F64 {
+  (5.0 * smoothing.scatter(curve)).clamp(min_fraction / 20.0, min_fraction / 4.0)
 }
 
 // Returns the mass at a level, or the nearer of `low` and `high` if it's outside them.

@@ -88,6 +88,15 @@ test "a small step is found beside a large one, unless it's below the minimum" {
   expect find(experiment.curve(), Settings { ..usual, min_loss: 1.3 }).size == 1
 }
 
+test "on a clean curve, a small step is found close to the start or to a large step" {
+  reactions: List<Reaction> = [
+    Reaction { middle: 55.0, scale: 14.0, loss: 3.0 },
+    Reaction { middle: 310.0, scale: 8.0, loss: 2.0 },
+    Reaction { middle: 400.0, scale: 12.0, loss: 80.0 },
+  ]
+  expect find(Experiment { reactions, noise: 0.01 }.curve(), usual).size == 3
+}
+
 test "a straight drop is one step, from corner to corner" {
   [step] = find(through([(0, 10), (400, 10), (500, 6), (1000, 6)]), usual) else panic("one step")
   expect (step.onset - 400).abs() < 0.01 and (step.end - 500).abs() < 0.01 and step.loss == 4
