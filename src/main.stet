@@ -27,7 +27,7 @@ Options is cli.Cli {
   jobs as "-j --jobs N"
 }
 
-// Exits with 1 if any run was rejected, and with 2 if it couldn't start.
+// Exits with 1 if any run was rejected, with 2 if it couldn't start, and with 3 if output was lost.
 fn main() -> u8 {
   options = cli.read<Options>("mass-steps") catch e { return cli.report(e) }
   if options.jobs is some(jobs) { cores.at_most(jobs) }
@@ -40,5 +40,9 @@ fn main() -> u8 {
 
   done = survey.run(folder, files, Settings { window: options.window, min_loss: options.min_loss })
   Console.print("\n{report.final_tables(done.outcomes, done.tallies).trim_end()}")
+  if Stdout.flush() is :failed(reason) {
+    return io.report(3, "mass-steps: output was lost: {reason}")
+  }
+
   if done.outcomes.any(((_, outcome)) => outcome is :rejected(_)) { 1 } else { 0 }
 }

@@ -68,7 +68,7 @@ fn record(file: Str, outcome: Outcome) {
       :rejected(reason) => Console.print(report.rejected_line(file, reason))
     }
 
-    // If this fails, the runtime reports the lost output when the program ends.
+    // If this fails, so does main's last flush, which reports it.
     _ = Stdout.flush()
   }
 }

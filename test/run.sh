@@ -34,6 +34,12 @@ expect_text out "pipe: rejected: can't be read"
 expect_text out "broken: rejected: can't be read: no such file or folder"
 expect_text out "outside: rejected: can't be read"
 
+# Lost output mustn't look like a rejected run.
+if [ -w /dev/full ]; then
+  expect_exit 3 sh -c '"$PROGRAM" runs > /dev/full'
+  expect_text err 'output was lost'
+fi
+
 expect_exit 2 "$PROGRAM" missing
 expect_text err 'no such file or folder'
 
