@@ -1,0 +1,36 @@
+#!/bin/sh
+# Gives the built program a thousand noisy runs and one of a million readings, on real cores.
+set -eu
+
+mkdir runs
+awk '
+function write_run(file, material, readings,    i, t, mass) {
+  printf "# material: M%d\ntemperature,mass\n", material > file
+  for (i = 0; i < readings; i++) {
+    t = 25 + 975 * i / readings
+    mass = 10 - 2 / (1 + exp((200 + 10 * material - t) / 10)) - 3 / (1 + exp((700 - t) / 15))
+    printf "%.2f,%.4f\n", t, mass + (rand() - 0.5) / 250 > file
+  }
+  close(file)
+}
+BEGIN {
+  for (run = 0; run < 1000; run++) write_run("runs/" run ".csv", run % 4, 2000)
+  write_run("runs/long.csv", 4, 1000000)
+}'
+
+"$PROGRAM" runs > together
+"$PROGRAM" runs --jobs 1 > alone
+
+# The final tables are the same either way.
+sed -n '/^Steps$/,$p' together > together_tables
+sed -n '/^Steps$/,$p' alone > alone_tables
+cmp together_tables alone_tables
+
+# Each printed tally has one more curve than its material's last, and both steps of every curve.
+awk '/ so far: / { lines++; if ($7 != ++curves[$4] || $9 != 2 * $7) { print "wrong: " $0; exit 1 } }
+  END { if (lines != 1001) exit 1 }' together
+
+# Each material's average onsets are within half a degree of the true ones.
+awk 'function near(a, b) { return a - b < 0.5 && b - a < 0.5 }
+  /^M[0-4] / && near($4, 180 + 10 * substr($1, 2)) && near($6, 670) { right++ }
+  END { exit right != 5 }' together_tables || { tail -9 together_tables; exit 1; }
