@@ -17,10 +17,12 @@ pub fn find(curve: Curve, settings: Settings) -> List<Step> {
     every i in 0..j { result[i].end <= result[j].onset }
   }
 
-  // Their losses add up to no more than the curve's total loss.
-  claim result.sum(step => step.loss) <= max(curve.first().mass - curve.last().mass, 0)
+  // Their losses add up to no more than the curve's total loss, as read and as reported.
+  claim result.sum(step => step.loss)
+    <= max(curve.points[0].mass - curve.points[curve.points.size - 1].mass, 0)
+  claim result.sum(step => step.loss) <= curve.total_loss()
 
-  // No step is at a temperature that the run never reached, and none hides a gain in mass.
+  // No step is at a temperature that the run never reached, and each one really loses mass.
   claim every step in result {
     curve.first().temperature <= step.onset and step.end <= curve.last().temperature
   }
