@@ -19,3 +19,21 @@
 4. A tally never counts half a curve. Its curves, steps and onsets change together.
 5. Every run is either counted once, under its own material, or listed as rejected with a reason.
 6. The final table is the same however the curves were shared among the tasks.
+
+## Other rules
+- A rate of loss that's highest at the very start or end of a run isn't a peak, so it makes no step.
+  A step that the run cuts off after its peak counts what it had lost by then.
+- A temperature may be held. Mass lost during a hold is a step at that temperature, unless the hold
+  starts or ends the run, when it's only in the total.
+- Steps that run together are split where the loss is slowest. A shoulder with no dip of its own is
+  part of its neighbor.
+- A curve is resampled at 2,000 even temperatures, so finer detail isn't seen.
+- A curve with no steps still counts in its tally. A rejected run counts in none.
+- A run is also rejected if it can't be read, has no material or two, has a bad row, never heats up,
+  or starts with no mass. A bad row is reported ahead of a fall in temperature.
+- A link is followed only if it stays inside the folder.
+- Numbers are read to nine decimal places, so a smaller fall in temperature isn't seen. Temperatures
+  go from -273.15 to a million, and masses from minus a billion to a billion.
+- Material names have to match exactly, apart from spaces around them, since Co isn't CO.
+- Printed losses are rounded down, so that they too never add up to more than the printed total.
+- A folder with no runs is an error, with exit code 2.
