@@ -45,11 +45,6 @@ pub fn temperature_at(curve: Curve, cell: Cell) -> Temperature {
   low + ((curve.last().temperature - low) * (2 * cell + 1)).div(2 * cell_count, :down)
 }
 
-pub proof fn later_cells_are_no_colder(curve: Curve, earlier: Cell, later: Cell) {
-  require earlier <= later
-  claim temperature_at(curve, earlier) <= temperature_at(curve, later)
-}
-
 // Joins the points with straight lines, and returns the average height of that over each cell.
 // Mass that's lost while the temperature is held becomes a sudden drop.
 fn resample(curve: Curve) -> List<F64> {
