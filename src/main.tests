@@ -1,13 +1,16 @@
 // These tests run the real main on a simulated machine.
+import file_details
 import server/scenarios { CommandResult, main_host, run_command, start_command, write_file }
 import ./sample_runs { cooling_run, run_text }
 
-// Runs a test's commands on a machine that has two good runs in the folder `runs`.
+// Runs a test's commands on a machine that has four cores, and two good runs in the folder `runs`.
+// Once a command has been given `--jobs`, that limit stays on the machine for the test's later
+// ones.
 fn with_tool(scene: fn()) {
   first = run_text("Gypsum", [100, 600])
   second = run_text("Gypsum", [120])
   files: List<(Str, [u8])> = [("runs/a.csv", first.bytes), ("runs/b.csv", second.bytes)]
-  scenarios.run(main, autostart: false, files: files, scene)
+  scenarios.run(main, autostart: false, settings: ["STET_CORES=4"], files: files, scene)
 }
 
 fn final_tables_in(result: CommandResult) -> Text { result.stdout.cut_text("\n\n").1 else "" }
@@ -43,10 +46,33 @@ test "it prints each tally as it changes, and then the tables" with scenarios {
 
 test "the final tables don't depend on how the runs were shared out" with scenarios {
   with_tool(() => {
-    alone = run_command("runs --jobs 1")
+    write_file("runs/c.csv", run_text("Kaolin", [450]))
     together = simulate(only: [], () => run_command("runs"))
+    alone = run_command("runs --jobs 1")
     expect together.exit_code == 0 and together.stdout.ends_with("Rejected: none\n")
     expect final_tables_in(together) == final_tables_in(alone)
+  })
+}
+
+test "it works on as many runs at once as --jobs and the cores allow" with scenarios {
+  (option, at_once) = each(("-j 1", 1), ("--jobs 2", 2), ("--jobs 3", 3), ("--jobs 9", 4), ("", 4))
+  stuck = each(at_once - 1, at_once)
+  with_tool(() => {
+    // These runs are listed first, and each holds up its core until the disk answers.
+    write_file("runs/.slow", run_text("Kaolin", [450]))
+    for index in 0..stuck {
+      main_host().run_function(() => file_details.make_symlink(".slow", "runs/{index}.csv"))
+    }
+
+    scenarios.set_disk_fault(:stalled("runs/.slow"), optional: stuck == 0)
+    process = start_command("runs {option}")
+    scenarios.wait(1s)
+    expect process.stdout().contains("Gypsum so far: 2 curves, 3 steps") == (stuck < at_once)
+    expect not process.stdout().contains("Kaolin")
+
+    scenarios.set_disk_fault(:ok)
+    expect process.wait_for_exit(1m) == 0
+    expect process.stdout().lines().count(line => line.contains("Kaolin so far")) == stuck
   })
 }
 

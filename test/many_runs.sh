@@ -15,11 +15,16 @@ function write_run(file, material, readings,    i, t, mass) {
 }
 BEGIN {
   for (run = 0; run < 1000; run++) write_run("runs/" run ".csv", run % 4, 2000)
-  write_run("runs/long.csv", 4, 1000000)
+  write_run("runs/0-long.csv", 4, 1000000)
 }'
 
-"$PROGRAM" runs > together
-"$PROGRAM" runs --jobs 1 > alone
+STET_CORES=4 "$PROGRAM" runs > together
+STET_CORES=4 "$PROGRAM" runs --jobs 1 > alone
+
+# The long run is listed first, so others only finish ahead of it if they're on other cores.
+first_to_finish() { head -1 "$1" | cut -d: -f1; }
+[ "$(first_to_finish alone)" = 0-long.csv ] || { echo "--jobs 1 used several cores"; exit 1; }
+[ "$(first_to_finish together)" != 0-long.csv ] || { echo "the runs weren't shared"; exit 1; }
 
 # The final tables are the same either way.
 sed -n '/^Steps$/,$p' together > together_tables
