@@ -88,6 +88,32 @@ test "a small step is found beside a large one, unless it's below the minimum" {
   expect find(experiment.curve(), Settings { ..usual, min_loss: 1.3 }).size == 1
 }
 
+test "the minimum is a share of the starting mass, however little of that remains" {
+  // The second drop is 0.9% of the starting mass, but 9% of what's left.
+  expect losses([(0, 100), (200, 100), (300, 10), (600, 10), (610, 9.1), (1000, 9.1)]) == [90]
+
+  // This one is 1.5% of the starting mass, and follows a loss of nearly all of it.
+  expect losses([(0, 100), (200, 100), (300, 2), (600, 2), (610, 0.5), (1000, 0.5)]) == [98, 1.5]
+
+  // This is 1.5% too, but under 1% of the mass after a gain.
+  expect losses([(0, 100), (200, 200), (400, 200), (500, 98.5), (1000, 98.5)]) == [1.5]
+}
+
+test "the minimum doesn't depend on the unit of mass" {
+  unit = each(Amount(0.00001), 1, 1_000_000)
+  corners: List<(Temperature, Int)> = [
+    (0, 1000),
+    (200, 1000),
+    (210, 991),
+    (600, 991),
+    (610, 980),
+    (1000, 980),
+  ]
+  [loss] =
+    losses(corners.map(((temperature, mass)) => (temperature, unit * mass))) else panic("one step")
+  expect (F64(loss) / F64(unit) - 11.0).abs() < 1e-9
+}
+
 test "on a clean curve, a small step is found close to the start or to a large step" {
   reactions: List<Reaction> = [
     Reaction { middle: 55.0, scale: 14.0, loss: 3.0 },
@@ -105,6 +131,42 @@ test "a straight drop is one step, from corner to corner" {
 test "a loss during a hold is a step at that temperature" {
   [step] = find(through([(0, 10), (500, 10), (500, 6), (1000, 6)]), usual) else panic("one step")
   expect 497 < step.onset < 500 < step.end < 503 and step.loss == 4
+}
+
+test "a step that the run cuts off after its peak counts what it had lost by then" {
+  // The rate peaks from 900 to 950 °C, and is still half as high when the run ends.
+  [step] = find(through([(0, 10), (900, 10), (950, 6), (1000, 4)]), usual) else panic("one step")
+  expect (step.onset - 900).abs() < 0.01 and (step.end - 975).abs() < 0.2
+
+  // The last cell's mass is the one at its middle, a quarter of a degree before the end.
+  expect step.loss == 5.99
+}
+
+test "a reaction that's cut off is a step only if it got past its peak" {
+  finished = Reaction { middle: 300.0, scale: 10.0, loss: 20.0 }
+
+  // At 5 °C past its peak it has hardly slowed, which only shows with the smaller allowance for
+  // noise that a lower minimum brings.
+  (past_peak, min_loss) = each((-20.0, 1.0), (-5.0, 0.1), (5.0, 0.1), (10.0, 1.0), (20.0, 1.0))
+  cut_off = Reaction { middle: 1000.0 - past_peak, scale: 10.0, loss: 30.0 }
+  found =
+    find(Experiment { reactions: [finished, cut_off] }.curve(), Settings { ..usual, min_loss })
+  expect found.size == if past_peak > 0.0 { 2 } else { 1 }
+  expect (found[0].loss - 20).abs() < 0.05
+  if found.get(1) is some(step) {
+    expect (F64(step.onset) - (cut_off.middle - 20.0)).abs() < 0.5
+    expect (F64(step.loss) - 30.0 / (1.0 + (-past_peak / 10.0).exp())).abs() < 0.25
+  }
+}
+
+test "a loss during a hold that starts or ends the run is only in the total" {
+  held = through([(0, 10), (0, 9), (400, 9), (500, 7), (1000, 7), (1000, 4)])
+  expect find(held, usual).map(step => step.loss) == [2] and held.total_loss() == 6
+}
+
+test "a shoulder with no dip of its own is part of its neighbor" {
+  [loss] = losses([(0, 10), (300, 10), (400, 9), (450, 5), (1000, 5)]) else panic("one step")
+  expect (loss - 5).abs() < 0.0001
 }
 
 test "mass that was gained, or that comes back, isn't counted as lost" {
