@@ -15,9 +15,9 @@ type Jobs = Int where it >= 1, "must be at least 1"
 // CSV file with the columns temperature (in °C) and mass, below a line "# material: NAME".
 data Options {
   folder: cli.File,
-  window: Window = 10.0,    // smooth over this many °C
-  min_loss: Percent = 1.0,  // ignore steps that lose less of the starting mass
-  jobs: Jobs?,              // use at most N cores
+  window: Window = 10.0,  // smooth over this many °C
+  min_loss: Percent?,     // ignore steps that lose less of the starting mass (1 by default)
+  jobs: Jobs?,            // use at most N cores
 }
 
 Options is cli.Cli {
@@ -38,7 +38,9 @@ fn main() -> u8 {
     return io.report(2, "mass-steps: there are no runs in {options.folder}")
   }
 
-  done = survey.run(folder, files, Settings { window: options.window, min_loss: options.min_loss })
+  // As a default in Options, --help would show this with nine decimal places.
+  min_loss = options.min_loss else 1
+  done = survey.run(folder, files, Settings { window: options.window, min_loss })
   Console.print("\n{report.final_tables(done.outcomes, done.tallies).trim_end()}")
   if Stdout.flush() is :failed(reason) {
     return io.report(3, "mass-steps: output was lost: {reason}")

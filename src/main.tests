@@ -1,6 +1,7 @@
 // These tests run the real main on a simulated machine.
 import file_details
 import server/scenarios { CommandResult, main_host, run_command, start_command, write_file }
+import ./curve { Amount }
 import ./sample_runs { cooling_run, run_text }
 
 // Runs a test's commands on a machine that has four cores, and two good runs in the folder `runs`.
@@ -94,6 +95,30 @@ test "the options change what counts as a step" with scenarios {
     write_file("close/a.csv", run_text("Kaolin", [400, 460]))
     expect run_command("close").stdout.starts_with("a.csv: 2 steps.")
     expect run_command("close --window 150").stdout.starts_with("a.csv: 1 step.")
+  })
+}
+
+fn dropping_to(mass: Amount) -> Text {
+  "# material: Gypsum\ntemperature,mass\n0,10\n400,10\n500,{mass}\n1000,{mass}\n"
+}
+
+test "a step that loses exactly --min-loss counts, and a smaller one doesn't" with scenarios {
+  percent = each(Amount(0.7), 1, 1.1, 7, 14, 28)
+  with_tool(() => {
+    left = 10 - percent.div(10, :down)
+    write_file("edge/exact", dropping_to(left))
+    write_file("edge/less", dropping_to(left + 0.000000001))
+    printed = run_command("edge --min-loss {percent}").stdout
+    expect printed.contains("exact: 1 step.") and printed.contains("less: 0 steps.")
+  })
+}
+
+test "the minimum is 1% unless it's given" with scenarios {
+  with_tool(() => {
+    write_file("edge/exact", dropping_to(9.9))
+    write_file("edge/less", dropping_to(9.900000001))
+    printed = run_command("edge").stdout
+    expect printed.contains("exact: 1 step.") and printed.contains("less: 0 steps.")
   })
 }
 

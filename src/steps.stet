@@ -5,7 +5,8 @@ import ./smoothing { Window }
 
 pub data Step { onset: Temperature, end: Temperature, loss: Amount }
 
-pub type Percent = F64 where 0.0 < it <= 100.0, "must be above 0, and at most 100"
+// This is exact, so that a step that loses just the minimum isn't dropped by rounding.
+pub type Percent = Decimal(9) where 0 < it <= 100, "must be above 0, and at most 100"
 
 // `min_loss` is the smallest loss that counts as a step, as a percentage of the starting mass.
 pub data Settings { window: Window, min_loss: Percent }
@@ -29,9 +30,13 @@ pub fn find(curve: Curve, settings: Settings) -> List<Step> {
 
   claim every step in result { step.loss > 0 }
 
+  // Each one loses at least the minimum, as a share of the starting mass.
+  claim every step in result {
+    step.loss.units * Percent(100).units >= settings.min_loss.units * curve.points[0].mass.units
+  }
+
   levels = smoothing.smooth(curve, settings.window)
-  min_fraction = settings.min_loss / 100.0
-  found = peaks.find(levels, noise_allowance(curve, min_fraction))
+  found = peaks.find(levels, noise_allowance(curve, F64(settings.min_loss) / 100.0))
 
   // If a curve also gains mass, its drops add up to more than its total loss. So a step only counts
   // mass that's still gone at the end of the run, and that no earlier step has counted.
@@ -46,7 +51,7 @@ pub fn find(curve: Curve, settings: Settings) -> List<Step> {
 
     before = mass_between(curve, levels[peak.from], final_mass, uncounted_from)
     after = mass_between(curve, levels[peak.to], final_mass, before)
-    if F64(before - after) / F64(curve.first().mass) < min_fraction or before == after { continue }
+    if not is_at_least(before - after, settings.min_loss, curve.first().mass) { continue }
 
     (onset, end) = extrapolate(curve, levels, peak)
     steps.push(Step { onset, end, loss: before - after })
@@ -54,6 +59,10 @@ pub fn find(curve: Curve, settings: Settings) -> List<Step> {
   }
 
   steps
+}
+
+fn is_at_least(loss: Amount, share: Percent, whole: Mass) -> Bool {
+  i128(loss.units) * Percent(100).units >= i128(share.units) * whole.units
 }
 
 // Returns how large a wiggle to ignore. Too much would hide a small step beside a large one, so it

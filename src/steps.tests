@@ -1,7 +1,7 @@
 import random
 import ./curve { Point }
 
-const usual = Settings { window: 10.0, min_loss: 1.0 }
+const usual = Settings { window: 10.0, min_loss: 1 }
 
 // A loss along a logistic curve. Its tangent at the middle crosses the plateaus exactly two scales
 // to each side, which gives the true onset and end.
@@ -147,7 +147,7 @@ test "a reaction that's cut off is a step only if it got past its peak" {
 
   // At 5 °C past its peak it has hardly slowed, which only shows with the smaller allowance for
   // noise that a lower minimum brings.
-  (past_peak, min_loss) = each((-20.0, 1.0), (-5.0, 0.1), (5.0, 0.1), (10.0, 1.0), (20.0, 1.0))
+  (past_peak, min_loss) = each((-20.0, Percent(1)), (-5.0, 0.1), (5.0, 0.1), (10.0, 1), (20.0, 1))
   cut_off = Reaction { middle: 1000.0 - past_peak, scale: 10.0, loss: 30.0 }
   found =
     find(Experiment { reactions: [finished, cut_off] }.curve(), Settings { ..usual, min_loss })

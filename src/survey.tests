@@ -3,7 +3,7 @@ import system { FakeDisk, FakeStdout }
 import ./sample_runs { cooling_run, run_text }
 import ./tally { Tally }
 
-const usual = Settings { window: 10.0, min_loss: 1.0 }
+const usual = Settings { window: 10.0, min_loss: 1 }
 
 data Sample { file: Text, material: Text, onsets: List<Int> }
 
