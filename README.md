@@ -66,6 +66,9 @@ end are extrapolated: they're where the tangent at the steepest point crosses th
 step, and the mass after it. Its loss is the difference between those two masses. A curve's `total`
 is its first mass less its last, so it also has any drift, and any loss that made no peak.
 
+Smoothing widens a step that's sharp compared with the window. Its onset can come early, and its end
+late, by up to a quarter of the window, so only compare onsets that were found with the same one.
+
 ## What's proved, and what's only tested
 
 Proved, for every input:

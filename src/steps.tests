@@ -3,9 +3,28 @@ import ./curve { Point }
 
 const usual = Settings { window: 10.0, min_loss: 1 }
 
-// A loss along a logistic curve. Its tangent at the middle crosses the plateaus exactly two scales
-// to each side, which gives the true onset and end.
-data Reaction { middle: F64, scale: F64, loss: F64 }
+// A symmetric reaction follows a logistic curve. A lopsided one starts slowly and ends quickly, as
+// a first-order decomposition does under steady heating (Horowitz and Metzger, 1963).
+type Shape = symmetric | lopsided
+
+// `peak` is the temperature where the loss is fastest.
+data Reaction { peak: F64, scale: F64, loss: F64, shape: Shape = :symmetric }
+
+fn Reaction.lost_by(self, temperature: F64) -> F64 {
+  along = (temperature - @peak) / @scale
+  @loss * match @shape {
+    :symmetric => 1.0 / (1.0 + (-along).exp())
+    :lopsided => 1.0 - (-along.exp()).exp()
+  }
+}
+
+// Returns the true onset and end, where the tangent at the peak crosses the plateaus.
+fn Reaction.onset_and_end(self) -> (F64, F64) {
+  match @shape {
+    :symmetric => (@peak - 2.0 * @scale, @peak + 2.0 * @scale)
+    :lopsided => (@peak - (F64(1).exp() - 1.0) * @scale, @peak + @scale)
+  }
+}
 
 // A run of 100 mg from 25 to 1,000 °C. `drift` is the mg that it loses steadily over that range,
 // and `noise` is the most that a reading is off by.
@@ -22,8 +41,7 @@ fn Experiment.curve(self) -> Curve {
   Curve(List.filled_by(@readings, index => {
     along = F64(index) / F64(@readings - 1)
     temperature = 25.0 + 975.0 * along
-    lost =
-      @reactions.sum(each => each.loss / (1.0 + ((each.middle - temperature) / each.scale).exp()))
+    lost = @reactions.sum(reaction => reaction.lost_by(temperature))
     mass = 100.0 - lost - @drift * along + @noise * (2.0 * rng.float() - 1.0)
     Point {
       temperature: Degrees.from_float(temperature, :half_even) else panic("it's in range"),
@@ -32,13 +50,19 @@ fn Experiment.curve(self) -> Curve {
   }))
 }
 
-fn expect_found(experiment: Experiment, degrees_off: F64, mass_off: F64) {
-  found = find(experiment.curve(), usual)
+fn expect_found(
+  experiment: Experiment,
+  degrees_off: F64,
+  mass_off: F64,
+  window: Window = usual.window,
+) {
+  found = find(experiment.curve(), Settings { ..usual, window })
   expect found.size == experiment.reactions.size
   for index, reaction in experiment.reactions {
     step = found[index]
-    expect (F64(step.onset) - (reaction.middle - 2.0 * reaction.scale)).abs() <= degrees_off
-    expect (F64(step.end) - (reaction.middle + 2.0 * reaction.scale)).abs() <= degrees_off
+    (onset, end) = reaction.onset_and_end()
+    expect (F64(step.onset) - onset).abs() <= degrees_off
+    expect (F64(step.end) - end).abs() <= degrees_off
     expect (F64(step.loss) - reaction.loss).abs() <= mass_off
   }
 }
@@ -53,9 +77,9 @@ fn losses(corners: [(Temperature, Mass)]) -> List<Amount> {
 
 // Calcium oxalate loses water, then carbon monoxide, and then carbon dioxide.
 const oxalate: List<Reaction> = [
-  Reaction { middle: 170.0, scale: 10.0, loss: 12.3 },
-  Reaction { middle: 480.0, scale: 8.0, loss: 19.2 },
-  Reaction { middle: 740.0, scale: 15.0, loss: 30.1 },
+  Reaction { peak: 170.0, scale: 10.0, loss: 12.3 },
+  Reaction { peak: 480.0, scale: 8.0, loss: 19.2 },
+  Reaction { peak: 740.0, scale: 15.0, loss: 30.1 },
 ]
 
 test "calcium oxalate has its three steps, whether readings are dense or sparse" {
@@ -70,18 +94,63 @@ test "noise and drift alone make no step" (seed: u64, drift: u8) {
   expect_found(Experiment { reactions: [], drift: F64(drift) / 10.0, noise: 0.15, seed }, 0.0, 0.0)
 }
 
+const decomposition: List<Reaction> = [
+  Reaction { peak: 180.0, scale: 12.0, loss: 12.3, shape: :lopsided },
+  Reaction { peak: 490.0, scale: 15.0, loss: 19.2, shape: :lopsided },
+  Reaction { peak: 780.0, scale: 25.0, loss: 30.1, shape: :lopsided },
+]
+
+test "lopsided steps are measured as well as symmetric ones" {
+  expect_found(
+    Experiment { reactions: decomposition, readings: each(400, 2000, 20_000) },
+    0.5,
+    0.05,
+  )
+}
+
+test "noise and drift move lopsided steps only a little" (seed: u64) {
+  expect_found(Experiment { reactions: decomposition, drift: 2.0, noise: 0.05, seed }, 3.0, 0.75)
+}
+
+test "a window widens a step by up to a quarter of its width each way, and keeps its loss" {
+  window = each(0.0, 10.0, 20.0, 40.0, 80.0, 150.0)
+  reaction = Reaction {
+    peak: 500.0,
+    scale: each(1.0, 5.0, 40.0),
+    loss: 30.0,
+    shape: each(Shape.all),
+  }
+
+  [step] = find(Experiment { reactions: [reaction] }.curve(), Settings { ..usual, window })
+    else panic("one step")
+
+  // The grid's cells are half a degree wide.
+  (onset, end) = reaction.onset_and_end()
+  expect -0.5 <= onset - F64(step.onset) <= window / 4.0 + 0.5
+  expect -0.5 <= F64(step.end) - end <= window / 4.0 + 0.5
+  expect 29.9 < step.loss <= 30
+}
+
+test "a window that's narrower than a step hardly moves it" {
+  expect_found(Experiment { reactions: decomposition }, 1.5, 0.05, window: 20.0)
+}
+
+test "a raised window finds the steps of a very noisy run, and no others" (seed: u64) {
+  expect_found(Experiment { reactions: decomposition, noise: 1.0, seed }, 10.0, 1.5, window: 40.0)
+}
+
 test "two steps that run together are told apart" {
   reactions: List<Reaction> = [
-    Reaction { middle: 300.0, scale: 10.0, loss: 20.0 },
-    Reaction { middle: 360.0, scale: 10.0, loss: 20.0 },
+    Reaction { peak: 300.0, scale: 10.0, loss: 20.0 },
+    Reaction { peak: 360.0, scale: 10.0, loss: 20.0 },
   ]
   expect_found(Experiment { reactions }, 1.0, 0.25)
 }
 
 test "a small step is found beside a large one, unless it's below the minimum" {
   reactions: List<Reaction> = [
-    Reaction { middle: 100.0, scale: 10.0, loss: 1.2 },
-    Reaction { middle: 400.0, scale: 10.0, loss: 90.0 },
+    Reaction { peak: 100.0, scale: 10.0, loss: 1.2 },
+    Reaction { peak: 400.0, scale: 10.0, loss: 90.0 },
   ]
   experiment = Experiment { reactions }
   expect_found(experiment, 0.5, 0.15)
@@ -116,9 +185,9 @@ test "the minimum doesn't depend on the unit of mass" {
 
 test "on a clean curve, a small step is found close to the start or to a large step" {
   reactions: List<Reaction> = [
-    Reaction { middle: 55.0, scale: 14.0, loss: 3.0 },
-    Reaction { middle: 310.0, scale: 8.0, loss: 2.0 },
-    Reaction { middle: 400.0, scale: 12.0, loss: 80.0 },
+    Reaction { peak: 55.0, scale: 14.0, loss: 3.0 },
+    Reaction { peak: 310.0, scale: 8.0, loss: 2.0 },
+    Reaction { peak: 400.0, scale: 12.0, loss: 80.0 },
   ]
   expect find(Experiment { reactions, noise: 0.01 }.curve(), usual).size == 3
 }
@@ -143,19 +212,19 @@ test "a step that the run cuts off after its peak counts what it had lost by the
 }
 
 test "a reaction that's cut off is a step only if it got past its peak" {
-  finished = Reaction { middle: 300.0, scale: 10.0, loss: 20.0 }
+  finished = Reaction { peak: 300.0, scale: 10.0, loss: 20.0 }
 
   // At 5 °C past its peak it has hardly slowed, which only shows with the smaller allowance for
   // noise that a lower minimum brings.
   (past_peak, min_loss) = each((-20.0, Percent(1)), (-5.0, 0.1), (5.0, 0.1), (10.0, 1), (20.0, 1))
-  cut_off = Reaction { middle: 1000.0 - past_peak, scale: 10.0, loss: 30.0 }
+  cut_off = Reaction { peak: 1000.0 - past_peak, scale: 10.0, loss: 30.0 }
   found =
     find(Experiment { reactions: [finished, cut_off] }.curve(), Settings { ..usual, min_loss })
   expect found.size == if past_peak > 0.0 { 2 } else { 1 }
   expect (found[0].loss - 20).abs() < 0.05
   if found.get(1) is some(step) {
-    expect (F64(step.onset) - (cut_off.middle - 20.0)).abs() < 0.5
-    expect (F64(step.loss) - 30.0 / (1.0 + (-past_peak / 10.0).exp())).abs() < 0.25
+    expect (F64(step.onset) - (cut_off.peak - 20.0)).abs() < 0.5
+    expect (F64(step.loss) - cut_off.lost_by(1000.0)).abs() < 0.25
   }
 }
 
