@@ -30,6 +30,8 @@
 - Steps that run together are split where the loss is slowest. A shoulder with no dip of its own is
   part of its neighbor.
 - A curve is resampled at 2,000 even temperatures, so finer detail isn't seen.
+- The window narrows to nothing at each end of a run, so noise there is smoothed less. It's never
+  wider than two thirds of the run's range.
 - A curve with no steps still counts in its tally. A rejected run counts in none.
 - A run is also rejected if it can't be read, has no material or two, has a bad row, never heats up,
   or starts with no mass. A bad row is reported ahead of a fall in temperature.

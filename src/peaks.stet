@@ -52,12 +52,19 @@ fn split_at_valleys(rates: [F64], stretches: [Stretch]) -> List<Peak> {
   peaks
 }
 
-// Returns the steady loss that goes on between steps, as when a balance drifts. That's the median
-// rate along the quietest stretch.
+// Returns the steady loss that goes on between steps, as when a balance drifts. That's the slope of
+// the line that best fits the quietest stretch, which is an average of its rates that counts the
+// middle most. A median is so much noisier that it can leave a whole plateau's drift in a step.
 fn background_rate(rates: [F64], stretches: [Stretch]) -> F64 {
   quietest = stretches.min_by(stretch => stretch.rate) else return 0.0
-  sorted = rates[quietest.from..quietest.to].sorted_by(rate => rate)
-  max(sorted[sorted.size / 2], 0.0)
+  var sum = 0.0, weights = 0.0
+  for at in quietest.from..quietest.to {
+    weight = F64(at + 1 - quietest.from) * F64(quietest.to - at)
+    sum += weight * rates[at]
+    weights += weight
+  }
+
+  max(sum / weights, 0.0)
 }
 
 // Cuts the plateaus off a peak, so that their drift isn't counted as its loss. This keeps the range

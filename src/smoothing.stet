@@ -7,6 +7,13 @@ pub const cell_count = 2000
 
 pub type Cell = Int where 0 <= it < cell_count
 
+// An average reaches its full radius this many radii from each end of the run. Fewer can split a
+// sharp step there, and more leave more of the noise.
+const taper_radii = 3
+
+// Any wider, and the tapers from the two ends would meet.
+const max_radius = cell_count / (2 * taper_radii)
+
 // The width in °C of the range that each smoothed value is averaged over.
 pub type Window = F64 where 0.0 <= it, "can't be negative"
 
@@ -16,7 +23,7 @@ pub fn smooth(curve: Curve, window: Window) -> List<F64> {
 
   // Two passes, each half as wide as the window, give a triangle of weights. The slope of that is
   // far less noisy than a single moving average's.
-  radius = (window / 4.0 / cell_width(curve)).round().to_int_clamped(0, cell_count)
+  radius = (window / 4.0 / cell_width(curve)).round().to_int_clamped(0, max_radius)
   moving_average(moving_average(resample(curve), radius), radius)
 }
 
@@ -82,7 +89,25 @@ fn moving_average(levels: [F64], radius: Size) -> List<F64> {
   for index, level in levels { sums.push(sums[index] + level) }
 
   List.filled_by(levels.size, index => {
-    reach = min(radius, min(index, levels.size - 1 - index))
-    (sums[index + reach + 1] - sums[index - reach]) / F64(2 * reach + 1)
+    reach = tapered_radius(radius, min(index, levels.size - 1 - index))
+    whole = reach.floor().to_int() else panic("it's no more than the radius")
+    var sum = sums[index + whole + 1] - sums[index - whole]
+
+    // The next cell on each side counts in part.
+    part = reach - F64(whole)
+    if part > 0.0 {
+      sum += part * (levels[index - whole - 1] + levels[index + whole + 1])
+    }
+
+    sum / (2.0 * reach + 1.0)
   })
+}
+
+// Returns how far an average reaches, `to_end` cells from the nearer end. It narrows gradually and
+// with no corner, since a sudden change shows as a jump in the rate of loss, which can split a step
+// in two or make a false one.
+fn tapered_radius(radius: Size, to_end: Size) -> F64 {
+  taper = taper_radii * radius
+  if to_end >= taper { return F64(radius) }
+  F64(radius) * (1.0 - (F64(taper - to_end) / F64(taper)).powi(2))
 }

@@ -90,6 +90,12 @@ test "noise and drift move the steps only a little" (seed: u64) {
   expect_found(Experiment { reactions: oxalate, drift: 2.0, noise: 0.05, seed }, 3.0, 0.75)
 }
 
+// With these seeds, the noise makes the drift look slower than it is.
+test "a plateau's drift isn't counted in the step beside it" {
+  seed = each(u64(7245125265302227829), 17179869184005)
+  expect_found(Experiment { reactions: oxalate, drift: 2.0, noise: 0.05, seed }, 3.0, 0.75)
+}
+
 test "noise and drift alone make no step" (seed: u64, drift: u8) {
   expect_found(Experiment { reactions: [], drift: F64(drift) / 10.0, noise: 0.15, seed }, 0.0, 0.0)
 }
@@ -137,6 +143,39 @@ test "a window that's narrower than a step hardly moves it" {
 
 test "a raised window finds the steps of a very noisy run, and no others" (seed: u64) {
   expect_found(Experiment { reactions: decomposition, noise: 1.0, seed }, 10.0, 1.5, window: 40.0)
+}
+
+test "a step near either end of the run stays one step, whatever the window" {
+  window = each(10.0, 20.0, 40.0, 80.0, 150.0, 1e9)
+  (peak, scale) = each((45.0, 2.0), (60.0, 5.0), (950.0, 15.0), (980.0, 5.0), (990.0, 15.0))
+  reaction = Reaction { peak, scale, loss: 30.0, shape: :lopsided }
+  [step] = find(Experiment { reactions: [reaction] }.curve(), Settings { ..usual, window })
+    else panic("one step")
+  expect F64(step.onset) < peak < F64(step.end)
+  expect (F64(step.loss) - reaction.lost_by(1000.0)).abs() < 0.25
+}
+
+type Inside = Int where 2 <= it <= 998
+
+test "one straight drop is one step, wherever it is and whatever the window" (
+  a: Inside,
+  b: Inside,
+  window: u8,
+) {
+  (from, to) = (min(a, b), max(a, b))
+  drop = through([(0, 100), (Temperature(from), 100), (Temperature(to), 10), (1000, 10)])
+  found = find(drop, Settings { ..usual, window: F64(window) })
+
+  // A plateau that's too short for the drop to have lost 1% in it can pass for noise.
+  may_be_missed = 90 * min(from, 1000 - to) < to - from
+  expect found.size == 1 or (may_be_missed and found.is_empty())
+}
+
+test "a loss that's fastest at the start or the end makes no step, whatever the window" {
+  settings = Settings { ..usual, window: each(0.0, 10.0, 40.0, 80.0, 150.0, 1e9) }
+  width = each(Temperature(1), 10, 100)
+  expect find(through([(0, 10), (width, 5), (1000, 5)]), settings) == []
+  expect find(through([(0, 10), (1000 - width, 10), (1000, 5)]), settings) == []
 }
 
 test "two steps that run together are told apart" {
