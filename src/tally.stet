@@ -1,5 +1,7 @@
 // What's been found so far for each material. A tally only changes by gaining a whole curve.
-import ./curve { Degrees }
+part proofs/tally
+
+import ./curve { Degrees, Temperature }
 import ./steps { Step }
 
 // The onsets of the steps that have the same place in their curves, such as all the second steps.
@@ -19,6 +21,9 @@ pub type Tally {
 
 pub fn Onsets.average(self) -> Degrees {
   require @count > 0
+
+  // It's the mean, to within the last decimal place.
+  claim (result.units * @count - @sum_of_units).abs() < @count
 
   Degrees.units(Int(@sum_of_units / @count))
 }
@@ -50,7 +55,38 @@ fn Tally.add_curve(edit self, found: [Step]) {
   }
 }
 
-pub type Tallies { pub readonly by_material: Map<Text, Tally> = Map() }
+pub data Added { material: Text, steps: List<Step> }
+
+// `added` lists the curves in the order that they arrived. It's only for proofs, and isn't stored.
+pub type Tallies {
+  pub readonly by_material: Map<Text, Tally> = Map(),
+  pub readonly added: ProofOnly<List<Added>> = proof_only([]),
+}
+  // Each material's tally is of all its own curves, each whole and once, and of nothing else.
+  claim every material, tally in @by_material { is_tally_of(tally, curves_of(@added, material)) }
+  claim every material: Text {
+    @by_material.has(material) == (curves_of(@added, material).size > 0)
+  }
+
+spec fn curves_of(added: [Added], material: Str) -> [Added] {
+  added.filter(each => each.material == material)
+}
+
+spec fn is_tally_of(tally: Tally, curves: [Added]) -> Bool {
+  opaque
+  tally.curves == curves.size
+    and tally.steps == curves.sum(each => each.steps.size)
+    and (every each in curves { each.steps.size <= tally.onsets.size })
+    and every place, onsets in tally.onsets {
+      onsets.count == curves.count(each => place < each.steps.size)
+        and onsets.sum_of_units == curves.sum(each => onset_units(each, place))
+    }
+}
+
+// A curve that has no step at this place adds nothing to the sum.
+spec fn onset_units(added: Added, place: Int) -> Int {
+  if added.steps.get(place) is some(step) { step.onset.units } else { 0 }
+}
 
 pub fn Tallies.new() -> Tallies { Tallies {} }
 
@@ -67,5 +103,41 @@ pub fn Tallies.add_curve(edit self, material: Str, found: [Step]) {
     other == material or @by_material.get(other) == (old @by_material).get(other)
   }
 
+  claim @added == old @added + [Added { material, steps: found }]
+
+  spec before = @tally_of(material)
+  spec earlier = @added
+  spec curve = Added { material, steps: found }
+  prove is_tally_of(before, curves_of(earlier, material))
   @by_material.get_or_insert(material, Tally {}).add_curve(found)
+  @added = proof_only(@added + [curve])
+  proof stays_a_tally(before, curves_of(earlier, material), curve, @by_material[material])
+  prove curves_of(@added, material) == curves_of(earlier, material) + [curve]
+  prove every other: Text {
+    other == material or curves_of(@added, other) == curves_of(earlier, other)
+  }
+}
+
+// An average onset is never outside the range of the onsets that it's an average of.
+pub proof fn average_is_within_its_onsets(
+  tallies: Tallies,
+  material: Text,
+  place: Size,
+  low: Temperature,
+  high: Temperature,
+) {
+  require place < tallies.tally_of(material).onsets.size
+  require every curve in curves_of(tallies.added, material) {
+    if curve.steps.get(place) is some(step) { low <= step.onset <= high }
+  }
+
+  claim low <= tallies.tally_of(material).onsets[place].average() <= high
+
+  curves = curves_of(tallies.added, material)
+  onsets = tallies.tally_of(material).onsets[place]
+  prove is_tally_of(tallies.tally_of(material), curves)
+  prove onsets.count == curves.count(each => place < each.steps.size)
+  prove onsets.sum_of_units == curves.sum(each => onset_units(each, place))
+  sum_is_bounded(curves, place, low.units, high.units)
+  mean_is_bounded(onsets, low, high)
 }
