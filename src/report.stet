@@ -6,6 +6,7 @@ import ./steps { Step }
 import ./tally { Tallies, Tally }
 
 pub data Measured { material: Text, starting_mass: Mass, total_loss: Amount, steps: List<Step> }
+  where starting_mass > 0 and total_loss >= 0
 
 pub type Outcome = measured(Measured) | rejected(reason: Text)
 
@@ -34,7 +35,15 @@ fn tenths(degrees: Degrees) -> Text {
 
 // Returns the tables that end a run: every step, each material's tally, and the rejected runs.
 pub fn final_tables(outcomes: [(Text, Outcome)], tallies: Tallies) -> Text {
-  [steps_table(outcomes), materials_table(tallies), rejected_table(outcomes)].join("\n")
+  [steps_table(outcomes), materials_table(tallies.sorted()), rejected_table(outcomes)].join("\n")
+}
+
+// The tables don't depend on the order that the curves were added in.
+pub proof fn order_is_ignored(outcomes: [(Text, Outcome)], a: Tallies, b: Tallies) {
+  require is_permutation(a.added, b.added)
+  claim final_tables(outcomes, a) == final_tables(outcomes, b)
+
+  tally.order_is_ignored(a, b)
 }
 
 fn steps_table(outcomes: [(Text, Outcome)]) -> Text {
@@ -54,10 +63,9 @@ fn steps_table(outcomes: [(Text, Outcome)]) -> Text {
   section("Steps", headings, rows, [:left, :left, :right, :right, :right, :right, :right])
 }
 
-fn materials_table(tallies: Tallies) -> Text {
+fn materials_table(tallies: [(Text, Tally)]) -> Text {
   var rows = List<List<Text>>()
-  for material in tallies.by_material.keys().sorted() {
-    tally = tallies.tally_of(material)
+  for (material, tally) in tallies {
     averages = tally.onsets.map(onsets => "{tenths(onsets.average())} ({onsets.count})")
     rows.push([material, "{tally.curves}", "{tally.steps}", averages.join(", ")])
   }

@@ -95,6 +95,15 @@ pub fn Tallies.snapshot(self) -> Tallies { self }
 // A material that has had no curves has an empty tally.
 pub fn Tallies.tally_of(self, material: Str) -> Tally { @by_material.get(material) else Tally {} }
 
+// Returns each material and its tally, in order of name.
+pub fn Tallies.sorted(self) -> List<(Text, Tally)> {
+  claim result.size == @by_material.size
+  claim every (material, tally) in result { @by_material.get(material) == tally }
+  claim every i in 1..result.size { result[i - 1].0 < result[i].0 }
+
+  @by_material.keys().sorted().map(material => (material, @tally_of(material)))
+}
+
 pub fn Tallies.add_curve(edit self, material: Str, found: [Step]) {
   claim adds_curve((old self).tally_of(material), found, @tally_of(material))
 
@@ -140,4 +149,16 @@ pub proof fn average_is_within_its_onsets(
   prove onsets.sum_of_units == curves.sum(each => onset_units(each, place))
   sum_is_bounded(curves, place, low.units, high.units)
   mean_is_bounded(onsets, low, high)
+}
+
+// The tallies don't depend on the order that the curves arrived in.
+pub proof fn order_is_ignored(a: Tallies, b: Tallies) {
+  require is_permutation(a.added, b.added)
+  claim a.sorted() == b.sorted()
+
+  prove every material: Text { a.by_material.get(material) == b.by_material.get(material) } by {
+    same_tally(a, b, material)
+  }
+
+  same_sorted_keys(a.by_material, b.by_material)
 }

@@ -27,3 +27,39 @@ proof fn stays_a_tally(before: Tally, curves: [Added], curve: Added, after: Tall
       and curves.sum(each => onset_units(each, place)) == 0
   }
 }
+
+proof fn same_tally(a: Tallies, b: Tallies, material: Text) {
+  require is_permutation(a.added, b.added)
+  claim a.by_material.get(material) == b.by_material.get(material)
+
+  permutation_filter(a.added, b.added, each => each.material == material)
+  permutation_size(curves_of(a.added, material), curves_of(b.added, material))
+  if a.by_material.has(material) {
+    any_order(a.by_material[material], curves_of(a.added, material), curves_of(b.added, material))
+    only_one_tally(a.by_material[material], b.by_material[material], curves_of(b.added, material))
+  }
+}
+
+proof fn any_order(tally: Tally, curves: [Added], reordered: [Added]) {
+  require is_tally_of(tally, curves), is_permutation(curves, reordered)
+  claim is_tally_of(tally, reordered)
+}
+
+proof fn only_one_tally(a: Tally, b: Tally, curves: [Added]) {
+  require is_tally_of(a, curves), is_tally_of(b, curves)
+  claim a == b
+
+  prove if a.onsets.size < b.onsets.size { b.onsets[a.onsets.size].count == 0 }
+  prove if b.onsets.size < a.onsets.size { a.onsets[b.onsets.size].count == 0 }
+}
+
+proof fn same_sorted_keys(a: Map<Text, Tally>, b: Map<Text, Tally>) {
+  require a == b
+  claim a.keys().sorted() == b.keys().sorted()
+
+  permutation_of_equal_maps(a, b)
+  permutation_map(a.entry_list(), b.entry_list(), entry => entry.key)
+  prove is_permutation(a.keys(), b.keys())
+  prove is_permutation(a.keys().sorted(), b.keys().sorted())
+  permutation_sorted(a.keys().sorted(), b.keys().sorted(), (x, y) => x < y)
+}
