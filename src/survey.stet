@@ -3,7 +3,7 @@ import cores
 import io
 import ./report { Measured, Outcome }
 import ./run_file
-import ./steps { Settings }
+import ./steps { Settings, Step }
 import ./tally { Tallies }
 
 locked port Board = Tallies { add_curve, tally_of, snapshot }
@@ -25,6 +25,12 @@ fn is_folder(path: Path) -> Bool {
 }
 
 pub fn run(folder: Path, files: [Text], settings: Settings) -> Survey {
+  // No run is left out or listed twice.
+  claim result.outcomes.map(entry => entry.0) == files
+
+  // The steps that are listed keep the rules, against the total that's listed with them.
+  claim every (_, outcome) in result.outcomes { keeps_rules(outcome) }
+
   with Board = Tallies() {
     outcomes = share_out(folder, files, settings)
     Survey { outcomes, tallies: Board.snapshot() }
@@ -32,14 +38,57 @@ pub fn run(folder: Path, files: [Text], settings: Settings) -> Survey {
 }
 
 fn share_out(folder: Path, files: [Text], settings: Settings) -> List<(Text, Outcome)> {
-  cores.map(files, file => {
-    outcome = measure("{folder}/{file}", settings)
-    record(file, outcome)
-    (file, outcome)
-  })
+  // In whatever order the tasks run, the curves that are added are just those that are listed as
+  // measured, each under its own material and as many times as it's listed.
+  claim if succeeds {
+    every material: Text {
+      every found: List<Step> {
+        Board.add_curve(material, found).calls.size == result.count(
+          entry => entry.1 is :measured(m) and m.material == material and m.steps == found
+        )
+      }
+    }
+  }
+
+  cores.map(files, file => (file, handle_run(folder, file, settings)))
+}
+
+fn handle_run(folder: Path, file: Str, settings: Settings) -> Outcome {
+  // A run is either added once, whole and under its own material, or rejected and not added.
+  claim match result {
+    :measured(measured) =>
+      Board.add_curve.calls.size == 1 and Board.add_curve(measured.material, measured.steps) called
+    :rejected(reason) => Board.add_curve never called and not reason.is_empty()
+  }
+
+  outcome = measure("{folder}/{file}", settings)
+  record(file, outcome)
+  outcome
+}
+
+spec fn keeps_rules(outcome: Outcome) -> Bool {
+  :measured(measured) = outcome else return true
+  found = measured.steps
+  (every j in 0..found.size {
+    found[j].onset <= found[j].end and every i in 0..j { found[i].end <= found[j].onset }
+  }) and found.sum(step => step.loss) <= measured.total_loss
 }
 
 fn measure(path: Path, settings: Settings) -> Outcome {
+  // What's listed for a run is what was found in that run's own file.
+  claim if result is :measured(measured) {
+    any run_file.parse(text) returned parsed {
+      read_run(path) returned text
+        and measured.material == parsed.material
+        and measured.starting_mass == parsed.curve.points[0].mass
+        and measured.total_loss == parsed.curve.total_loss()
+        and measured.steps == steps.find(parsed.curve, settings)
+    }
+  }
+
+  // A run is only rejected if it couldn't be read or parsed.
+  claim (result is :rejected(_)) == (read_run failed _ or run_file.parse failed _)
+
   text = read_run(path) catch e { return :rejected("can't be read: {e.reason}") }
   parsed = run_file.parse(text) catch problem { return :rejected(problem.message()) }
   :measured(Measured {
