@@ -55,6 +55,81 @@ test "the final tables don't depend on how the runs were shared out" with scenar
   })
 }
 
+// Co and CO are different materials.
+table Material | label: Str {
+  cobalt       | "Co"
+  monoxide     | "CO"
+  gypsum       | "Gypsum"
+}
+
+type StepCount = Int where 0 <= it <= 6
+type Delay = Int where 0 <= it < 100
+type Planned = good(Material, StepCount, Delay) | cooling | empty
+type Folder = List<Planned> where 1 <= it.size <= 12
+
+fn planned_onsets(step_count: StepCount, delay: Delay) -> List<Int> {
+  List.filled_by(step_count, place => 50 + 120 * place + delay)
+}
+
+fn file_name(index: Int) -> Text { index.zero_pad(2) + [".csv", ".txt", ""][index % 3] }
+
+// Returns the rows of one of the final tables, with one space between their words.
+fn rows_of(title: Str, result: CommandResult) -> List<Text> {
+  lines = final_tables_in(result).cut_text("{title}\n").1 else return []
+  lines.cut_text("\n\n").0.lines()[1..].map(line => line.words().list().join(" "))
+}
+
+test "the tables account for every run in any folder" (folder: Folder) with scenarios {
+  var step_rows = List<Text>(), rejected_rows = List<Text>(), curves = List<(Material, List<Int>)>()
+  with_tool(() => {
+    for index, planned in folder {
+      file = file_name(index)
+      match planned {
+        :good(material, step_count, delay) => {
+          onsets = planned_onsets(step_count, delay)
+          write_file("any/{file}", run_text(material.label, onsets))
+          curves.push((material, onsets))
+          for place, onset in onsets {
+            step_rows.push(
+              "{file} {material.label} {place + 1} {onset}.0 {onset + 50}.0 1.000 10.00"
+            )
+          }
+
+          step_rows.push("{file} {material.label} total {step_count}.000 {step_count * 10}.00")
+        }
+        :cooling => {
+          write_file("any/{file}", cooling_run)
+          rejected_rows.push("{file} temperature decreases at index 2 (line 5)")
+        }
+        :empty => {
+          write_file("any/{file}", "")
+          rejected_rows.push("{file} no \"# material: NAME\" line above the data")
+        }
+      }
+    }
+
+    result = run_command("any")
+    expect rows_of("Steps", result) == step_rows
+    expect rows_of("Rejected", result) == rejected_rows
+    expect result.exit_code == if rejected_rows.is_empty() { 0 } else { 1 }
+    expect rows_of("Materials", result)
+      == [Material.monoxide, :cobalt, :gypsum].filter_map(material => {
+        material_row(material, curves.filter(each => each.0 == material).map(each => each.1))
+      })
+  })
+}
+
+fn material_row(material: Material, curves: [List<Int>]) -> Text? {
+  places = try curves.map(onsets => onsets.size).max()
+  averages = List.filled_by(places, place => {
+    onsets = curves.filter_map(each => each.get(place))
+    tenths = (20 * onsets.sum() + onsets.size) / (2 * onsets.size)
+    "{tenths / 10}.{tenths % 10} ({onsets.size})"
+  })
+
+  "{material.label} {curves.size} {curves.sum(onsets => onsets.size)} {averages.join(", ")}".trim()
+}
+
 test "it works on as many runs at once as --jobs and the cores allow" with scenarios {
   (option, at_once) = each(("-j 1", 1), ("--jobs 2", 2), ("--jobs 3", 3), ("--jobs 9", 4), ("", 4))
   stuck = each(at_once - 1, at_once)
