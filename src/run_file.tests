@@ -27,6 +27,28 @@ test "a curve that cools is rejected with the index and the line of its first fa
     == "temperature decreases at index 2 (line 6)"
 }
 
+test "the first fault is found wherever it is in a long run" (before: u8, after: List<u8>) {
+  // The run holds each temperature for two readings, and then falls by the least that can be seen.
+  rising = List.filled_by(Int(before) + 1, index => Degrees(index / 2))
+  temperatures = rising + [rising[before] - 0.000000001] + after.map(degrees => Degrees(degrees))
+  expect why_rejected(with_rows(temperatures.map(temperature => "{temperature},10\n").join("")))
+    == "temperature decreases at index {rising.size} (line {rising.size + 3})"
+}
+
+test "a bad row is reported ahead of an earlier fall in temperature" {
+  expect parse(with_rows("25,10\n20,9\n30,x\n")) fails :bad_mass(5)
+}
+
+test "a float's rounding isn't taken for a fall in temperature" {
+  run = parse(with_rows("25.3,10\n25.299999999999997,10\n25.300000000000004,10\n25.3,10\n30,9\n"))
+  expect run.curve.points.map(point => point.temperature) == [25.3, 25.3, 25.3, 25.3, 30]
+}
+
+test "a material's name loses any kind of space around it, and nothing else" {
+  run = parse("# material:\u{a0}Co  II\u{3000}\ntemperature,mass\n25,10\n30,9\n")
+  expect run.material == "Co  II"
+}
+
 test why_rejected {
   ""                                  => "no \"# material: NAME\" line above the data"
   "# material: \ntemperature,mass\n"  => "no \"# material: NAME\" line above the data"

@@ -147,9 +147,11 @@ test "a raised window finds the steps of a very noisy run, and no others" (seed:
 
 test "a step near either end of the run stays one step, whatever the window" {
   window = each(10.0, 20.0, 40.0, 80.0, 150.0, 1e9)
-  (peak, scale) = each((45.0, 2.0), (60.0, 5.0), (950.0, 15.0), (980.0, 5.0), (990.0, 15.0))
+  min_loss = each(Percent(1), 0.01)
+  (peak, scale) =
+    each((45.0, 2.0), (70.0, 0.5), (60.0, 5.0), (950.0, 15.0), (980.0, 5.0), (990.0, 15.0))
   reaction = Reaction { peak, scale, loss: 30.0, shape: :lopsided }
-  [step] = find(Experiment { reactions: [reaction] }.curve(), Settings { ..usual, window })
+  [step] = find(Experiment { reactions: [reaction] }.curve(), Settings { window, min_loss })
     else panic("one step")
   expect F64(step.onset) < peak < F64(step.end)
   expect (F64(step.loss) - reaction.lost_by(1000.0)).abs() < 0.25
@@ -229,6 +231,18 @@ test "on a clean curve, a small step is found close to the start or to a large s
     Reaction { peak: 400.0, scale: 12.0, loss: 80.0 },
   ]
   expect find(Experiment { reactions, noise: 0.01 }.curve(), usual).size == 3
+}
+
+test "a slow wobble, which doesn't show as scatter, doesn't split a steady loss into steps" {
+  wobbly = Curve(List.filled_by(2001, index => Point {
+    temperature: Degrees(index).div(2, :down),
+    mass: Amount.from_float(
+      100.0 - F64(index) / 100.0 + 0.02 * (F64(index) / 40.0).sin(),
+      :half_even,
+    ) else panic("it's in range"),
+  }))
+
+  expect find(wobbly, usual) == []
 }
 
 test "a straight drop is one step, from corner to corner" {

@@ -106,6 +106,10 @@ fn read_run(path: Path) -> Text {
 }
 
 fn record(file: Str, outcome: Outcome) {
+  // Each run gets one line, which is sent at once, even to a pipe or a file.
+  claim Console.print.calls.size == 1
+  claim after Console.print returned _ { Stdout.flush called }
+
   // Adding and printing are one step, so each line shows the tally just as its own curve left it,
   // and an older tally is never printed after a newer one.
   atomic Board {
