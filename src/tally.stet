@@ -117,14 +117,9 @@ pub fn Tallies.add_curve(edit self, material: Str, found: [Step]) {
   spec before = @tally_of(material)
   spec earlier = @added
   spec curve = Added { material, steps: found }
-  prove is_tally_of(before, curves_of(earlier, material))
   @by_material.get_or_insert(material, Tally {}).add_curve(found)
   @added = proof_only(@added + [curve])
   proof stays_a_tally(before, curves_of(earlier, material), curve, @by_material[material])
-  prove curves_of(@added, material) == curves_of(earlier, material) + [curve]
-  prove every other: Text {
-    other == material or curves_of(@added, other) == curves_of(earlier, other)
-  }
 }
 
 // An average onset is never outside the range of the onsets that it's an average of.
@@ -148,7 +143,6 @@ pub proof fn average_is_within_its_onsets(
   prove onsets.count == curves.count(each => place < each.steps.size)
   prove onsets.sum_of_units == curves.sum(each => onset_units(each, place))
   sum_is_bounded(curves, place, low.units, high.units)
-  mean_is_bounded(onsets, low, high)
 }
 
 // The tallies don't depend on the order that the curves arrived in.

@@ -1,12 +1,6 @@
 // Lemmas for the claims in tally.stet.
 part of tally
 
-proof fn mean_is_bounded(onsets: Onsets, low: Temperature, high: Temperature) {
-  require onsets.count > 0
-  require low.units * onsets.count <= onsets.sum_of_units <= high.units * onsets.count
-  claim low <= onsets.average() <= high
-}
-
 proof fn sum_is_bounded(curves: [Added], place: Size, low: Int, high: Int) {
   require every curve in curves {
     if place < curve.steps.size { low <= onset_units(curve, place) <= high }
@@ -21,19 +15,12 @@ proof fn sum_is_bounded(curves: [Added], place: Size, low: Int, high: Int) {
 proof fn stays_a_tally(before: Tally, curves: [Added], curve: Added, after: Tally) {
   require is_tally_of(before, curves), adds_curve(before, curve.steps, after)
   claim is_tally_of(after, curves + [curve])
-
-  prove every place in before.onsets.size..after.onsets.size {
-    curves.count(each => place < each.steps.size) == 0
-      and curves.sum(each => onset_units(each, place)) == 0
-  }
 }
 
 proof fn same_tally(a: Tallies, b: Tallies, material: Text) {
   require is_permutation(a.added, b.added)
   claim a.by_material.get(material) == b.by_material.get(material)
 
-  permutation_filter(a.added, b.added, each => each.material == material)
-  permutation_size(curves_of(a.added, material), curves_of(b.added, material))
   if a.by_material.has(material) {
     any_order(a.by_material[material], curves_of(a.added, material), curves_of(b.added, material))
     only_one_tally(a.by_material[material], b.by_material[material], curves_of(b.added, material))
@@ -58,8 +45,5 @@ proof fn same_sorted_keys(a: Map<Text, Tally>, b: Map<Text, Tally>) {
   claim a.keys().sorted() == b.keys().sorted()
 
   permutation_of_equal_maps(a, b)
-  permutation_map(a.entry_list(), b.entry_list(), entry => entry.key)
-  prove is_permutation(a.keys(), b.keys())
-  prove is_permutation(a.keys().sorted(), b.keys().sorted())
   permutation_sorted(a.keys().sorted(), b.keys().sorted(), (x, y) => x < y)
 }
