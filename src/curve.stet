@@ -58,4 +58,8 @@ pub fn Curve.first(self) -> Point { @points[0] }
 pub fn Curve.last(self) -> Point { @points[@points.size - 1] }
 
 // A curve that ends heavier than it began has lost nothing.
-pub fn Curve.total_loss(self) -> Amount { max(@first().mass - @last().mass, 0) }
+pub fn Curve.total_loss(self) -> Amount {
+  claim result == max(@points[0].mass - @points[@points.size - 1].mass, 0)
+
+  max(@first().mass - @last().mass, 0)
+}

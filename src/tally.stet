@@ -88,9 +88,17 @@ spec fn onset_units(added: Added, place: Int) -> Int {
   if added.steps.get(place) is some(step) { step.onset.units } else { 0 }
 }
 
-pub fn Tallies.new() -> Tallies { Tallies {} }
+pub fn Tallies.new() -> Tallies {
+  claim result.added.is_empty()
 
-pub fn Tallies.snapshot(self) -> Tallies { self }
+  Tallies {}
+}
+
+pub fn Tallies.snapshot(self) -> Tallies {
+  claim result.added == @added
+
+  self
+}
 
 // A material that has had no curves has an empty tally.
 pub fn Tallies.tally_of(self, material: Str) -> Tally { @by_material.get(material) else Tally {} }
