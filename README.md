@@ -72,17 +72,35 @@ late, by up to a quarter of the window, so only compare onsets that were found w
 ## What's proved, and what's only tested
 
 Proved, for every input:
-- The steps found in a curve are in order of temperature, never overlap, and lie within the run's
-  range. Each loses some mass, and together they lose no more than the curve's total loss.
-- Points whose temperature ever decreases are rejected with the index of the first fault. Points
-  that heat up without cooling, and start with some mass, are always accepted.
-- Adding a curve to a tally adds one curve, all of its steps and each of their onsets, and leaves
-  the other materials alone. A tally's step count always matches the onsets that it holds.
+- **Steps.** The steps found in a curve are in order of temperature, never overlap, and lie within
+  the run's range. Each loses at least `--min-loss` of the starting mass, and together they lose no
+  more than the curve's total loss. Finding no steps would keep those rules too, so that the real
+  ones are found is only tested.
+- **Cooling.** Points whose temperature ever decreases are rejected with the index of the first
+  fault. Points that heat up without cooling, and start with some mass, are always accepted. Reading
+  the points from a file, and putting the index and line in the message, are only tested.
+- **Tallies.** A material's tally counts just the curves that were added for it, each one whole: its
+  curves, its steps and the sums of its onsets. Each average is the mean of its onsets, to nine
+  decimal places, and lies between the lowest and the highest of them.
+- **Every run counts once.** In whatever order the tasks run, each run in the list gets one outcome.
+  Either it's added once, under the material that was read for it and with the steps found in its
+  curve, or it couldn't be read or parsed, and is rejected with a reason and not added. Making the
+  list from the folder, and opening the right file for each name, are only tested.
+- **Order doesn't matter.** For the same outcomes, the final tables are the same in whatever order
+  the curves were added.
+
+The proofs rely on Stet's lock to make each addition one step. They don't follow the shared tallies
+from the tasks to the final tables, so it's only tested that the tables are given the tallies that
+the tasks added to. They say nothing about a run of the program that panics. Overflow and indexes
+that the compiler couldn't prove safe are checked at run time, and would stop the program.
 
 Only tested:
 - That the steps found are the real ones, and their numbers are accurate. They're compared with
-  made-up curves whose answers are known, with noise and drift, but not with an instrument's.
-- Reading the files, working out the averages, and printing.
-- That tasks running at once count each run once or reject it, never show half a curve, and end with
-  the same tables. That's simulated with many orders and with disk faults, and run on real cores
-  with a thousand runs.
+  made-up curves whose answers are known, but not with an instrument's. Those have symmetric and
+  lopsided steps, noise and drift, steps that are near an end or cut off, and windows from 0 to
+  150 °C.
+- What's printed, its rounding, the options and the exit codes. The final tables are compared with a
+  plain model's, on generated folders.
+- That the runs really are shared among as many cores as `--jobs` allows, and that each printed
+  tally has whole curves and is newer than the last. That's simulated with stalled files, many
+  orders and disk faults, and run on real cores with a thousand runs.
