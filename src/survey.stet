@@ -61,12 +61,16 @@ fn handle_run(folder: Path, file: Str, settings: Settings) -> Outcome {
     :rejected(reason) => Board.add_curve never called and not reason.is_empty()
   }
 
+  claim keeps_rules(result)
+
   outcome = measure("{folder}/{file}", settings)
   record(file, outcome)
   outcome
 }
 
+// The steps are in order, never overlap, and lose no more than the total.
 spec fn keeps_rules(outcome: Outcome) -> Bool {
+  opaque
   :measured(measured) = outcome else return true
   found = measured.steps
   (every j in 0..found.size {
@@ -85,6 +89,8 @@ fn measure(path: Path, settings: Settings) -> Outcome {
         and measured.steps == steps.find(parsed.curve, settings)
     }
   }
+
+  claim keeps_rules(result)
 
   // A run is only rejected if it couldn't be read or parsed.
   claim (result is :rejected(_)) == (read_run failed _ or run_file.parse failed _)
