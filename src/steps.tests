@@ -299,6 +299,32 @@ test "mass that was gained, or that comes back, isn't counted as lost" {
     <= 50
 }
 
+fn with_reading(curve: Curve, index: Size, mass: Mass) -> Curve {
+  var points = curve.points
+  points[index].mass = mass
+  Curve(points)
+}
+
+test "a reading that drops out to zero isn't a step, and doesn't hide the real ones" {
+  // This is at 343 °C, between the first step and the second.
+  dropped_out = with_reading(Experiment { reactions: oxalate, readings: 200 }.curve(), 65, 0)
+  expect find(dropped_out, usual).map(step => F64(step.loss).round()) == [12.0, 19.0, 30.0]
+}
+
+test "a loss that's regained only much later is a step in full" {
+  // Coal in air dries, takes up oxygen, and then burns.
+  expect losses([
+    (0, 100),
+    (50, 100),
+    (100, 98),
+    (150, 98),
+    (250, 99),
+    (500, 99),
+    (600, 30),
+    (1000, 30),
+  ]) == [2, 68]
+}
+
 test "any jagged curve's steps are in order, apart, and within its total loss" (
   moves: List<(u8, u8)>,
   settings: Settings,
