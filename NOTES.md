@@ -25,6 +25,8 @@
   A step that the run cuts off after its peak counts what it had lost by then. As with any peak, the
   slowing has to stand out from the noise, so the run has to go a little past it.
 - A step that loses exactly `--min-loss` counts.
+- Mass that's back within the window plus 20 °C of a drop's steepest point isn't counted as lost, so
+  a bad reading on a plateau makes no step.
 - A temperature may be held. Mass lost during a hold is a step at that temperature, unless the hold
   starts or ends the run, when it's only in the total.
 - Steps that run together are split where the loss is slowest. A shoulder with no dip of its own is

@@ -11,6 +11,10 @@ pub type Percent = Decimal(9) where 0 < it <= 100, "must be above 0, and at most
 // `min_loss` is the smallest loss that counts as a step, as a percentage of the starting mass.
 pub data Settings { window: Window, min_loss: Percent }
 
+// Mass that's back this many °C after a drop's steepest point, plus the window, was never lost.
+// It's enough for one bad reading in a run that has one every 10 °C.
+const rebound_degrees = 20.0
+
 pub fn find(curve: Curve, settings: Settings) -> List<Step> {
   // The steps are ordered by temperature, and never overlap.
   claim every step in result { step.onset <= step.end }
@@ -50,7 +54,8 @@ pub fn find(curve: Curve, settings: Settings) -> List<Step> {
     }
 
     before = mass_between(curve, levels[peak.from], final_mass, uncounted_from)
-    after = mass_between(curve, levels[peak.to], final_mass, before)
+    settled = level_after_rebound(curve, levels, peak, settings.window)
+    after = mass_between(curve, settled, final_mass, before)
     if not is_at_least(before - after, settings.min_loss, curve.first().mass) { continue }
 
     (onset, end) = extrapolate(curve, levels, peak)
@@ -59,6 +64,15 @@ pub fn find(curve: Curve, settings: Settings) -> List<Step> {
   }
 
   steps
+}
+
+// Returns the level where a peak ends, or the highest that it comes straight back to. A bad reading
+// or a knock would otherwise count as a step, and use up the mass that the real ones go on to lose.
+fn level_after_rebound(curve: Curve, levels: [F64], peak: Peak, window: Window) -> F64 {
+  reach = ((window + rebound_degrees) / smoothing.cell_width(curve)).to_int_clamped(0, levels.size)
+  var highest = levels[peak.to]
+  for at in peak.to..min(peak.top + reach, levels.size) { highest = max(highest, levels[at]) }
+  highest
 }
 
 fn is_at_least(loss: Amount, share: Percent, whole: Mass) -> Bool {
