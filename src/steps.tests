@@ -96,6 +96,26 @@ test "a plateau's drift isn't counted in the step beside it" {
   expect_found(Experiment { reactions: oxalate, drift: 2.0, noise: 0.05, seed }, 3.0, 0.75)
 }
 
+// Returns the curve with `gain` mg more, which it puts on over the first `span` °C.
+fn lifted(curve: Curve, gain: F64, span: F64) -> Curve {
+  Curve(curve.points.map(point => {
+    lift = gain * min(F64(point.temperature - curve.first().temperature) / span, 1.0)
+    Point {
+      ..point,
+      mass: point.mass + (Amount.from_float(lift, :half_even) else panic("it's small")),
+    }
+  }))
+}
+
+test "buoyancy at the start of a run doesn't put its drift into a step" {
+  reaction = Reaction { peak: 500.0, scale: 15.0, loss: 3.0 }
+  plain = Experiment { reactions: [reaction], drift: 2.0 }.curve()
+  [step] = find(lifted(plain, 0.2, 20.0), usual) else panic("one step")
+
+  // The step has the drift of its own 250 °C or so, and not that of the whole run.
+  expect 3 < step.loss < 3.5 and (step.onset - 470).abs() < 4
+}
+
 test "noise and drift alone make no step" (seed: u64, drift: u8) {
   expect_found(Experiment { reactions: [], drift: F64(drift) / 10.0, noise: 0.15, seed }, 0.0, 0.0)
 }
