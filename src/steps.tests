@@ -116,6 +116,26 @@ test "buoyancy at the start of a run doesn't put its drift into a step" {
   expect 3 < step.loss < 3.5 and (step.onset - 470).abs() < 4
 }
 
+// Each of these gains lifts the run above its start, in spite of the drift. Each is gone again
+// before the step, whose loss could otherwise be more than the total.
+type GainMicrograms = Int where 150 <= it <= 600
+type GainSpan = Int where 1 <= it <= 50
+type StepScale = Int where 2 <= it <= 15
+
+test "a gain at the start of a drifting run doesn't change its step" (
+  gain: GainMicrograms,
+  span: GainSpan,
+  scale: StepScale,
+  shape: Shape,
+) {
+  reaction = Reaction { peak: 500.0, scale: F64(scale), loss: 3.0, shape }
+  plain = Experiment { reactions: [reaction], drift: 2.0 }.curve()
+  [expected] = find(plain, usual) else panic("one step")
+  [step] = find(lifted(plain, F64(gain) / 1000.0, F64(span)), usual) else panic("one step")
+  expect (step.loss - expected.loss).abs() < 0.05
+  expect (step.onset - expected.onset).abs() < 0.5 and (step.end - expected.end).abs() < 0.5
+}
+
 test "noise and drift alone make no step" (seed: u64, drift: u8) {
   expect_found(Experiment { reactions: [], drift: F64(drift) / 10.0, noise: 0.15, seed }, 0.0, 0.0)
 }
