@@ -29,6 +29,8 @@
   a bad reading on a plateau makes no step.
 - A temperature may be held. Mass lost during a hold is a step at that temperature, unless the hold
   starts or ends the run, when it's only in the total.
+- The drift is the rate of loss on the quietest plateau, judged from the end of any gain that starts
+  the run. A step ends where its rate is back down to that, and has the drift between its own ends.
 - Steps that run together are split where the loss is slowest. A shoulder with no dip of its own is
   part of its neighbor.
 - A curve is resampled at 2,000 even temperatures, so finer detail isn't seen.
