@@ -228,6 +228,18 @@ test "two steps that run together are told apart" {
   expect_found(Experiment { reactions }, 1.0, 0.25)
 }
 
+test "a high minimum doesn't merge or hide steps that lose more than it" {
+  high = Settings { ..usual, min_loss: 10 }
+  close: List<Reaction> = [
+    Reaction { peak: 300.0, scale: 12.0, loss: 22.0 },
+    Reaction { peak: 350.0, scale: 12.0, loss: 22.0 },
+  ]
+  expect find(Experiment { reactions: close }.curve(), high).size == 2
+
+  cut_off = Reaction { peak: 990.0, scale: 10.0, loss: 30.0 }
+  expect find(Experiment { reactions: [cut_off] }.curve(), high).size == 1
+}
+
 test "a small step is found beside a large one, unless it's below the minimum" {
   reactions: List<Reaction> = [
     Reaction { peak: 100.0, scale: 10.0, loss: 1.2 },
