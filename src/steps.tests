@@ -240,6 +240,23 @@ test "a high minimum doesn't merge or hide steps that lose more than it" {
   expect find(Experiment { reactions: [cut_off] }.curve(), high).size == 1
 }
 
+type Small = Int where 2 <= it <= 30
+type Drawn = List<(u8, Small, Small)> where it.size <= 3
+
+test "on a clean curve, raising the minimum only drops the steps that are below it" (
+  drawn: Drawn,
+  minimum: Small,
+) {
+  reactions = drawn.map(((place, scale, loss)) => {
+    Reaction { peak: 4.0 * F64(place), scale: F64(scale), loss: F64(loss) }
+  })
+
+  clean = Experiment { reactions }.curve()
+  large = find(clean, usual).filter(step => step.loss * 100 >= clean.first().mass * minimum)
+  found = find(clean, Settings { ..usual, min_loss: Percent(minimum) })
+  expect found.map(step => (step.onset, step.end)) == large.map(step => (step.onset, step.end))
+}
+
 test "a small step is found beside a large one, unless it's below the minimum" {
   reactions: List<Reaction> = [
     Reaction { peak: 100.0, scale: 10.0, loss: 1.2 },
