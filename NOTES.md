@@ -25,6 +25,9 @@
   A step that the run cuts off after its peak counts what it had lost by then. As with any peak, the
   slowing has to stand out from the noise, so the run has to go a little past it.
 - A step that loses exactly `--min-loss` counts.
+- Wiggles count as noise up to five times the readings' scatter, but never above a quarter of
+  `--min-loss`. They always do up to a twentieth of it, or 0.05% of the mass if that's less. So on a
+  clean, dense curve, raising `--min-loss` above 1 only drops the smaller steps.
 - Mass that's back within the window plus 20 °C of a drop's steepest point isn't counted as lost, so
   a bad reading on a plateau makes no step.
 - A temperature may be held. Mass lost during a hold is a step at that temperature, unless the hold

@@ -15,6 +15,9 @@ pub data Settings { window: Window, min_loss: Percent }
 // It's enough for one bad reading in a run that has one every 10 °C.
 const rebound_degrees = 20.0
 
+// The largest wiggle that's ignored in a curve with no scatter, as a fraction of the starting mass.
+const max_wobble = 0.0005
+
 pub fn find(curve: Curve, settings: Settings) -> List<Step> {
   // The steps are ordered by temperature, and never overlap.
   claim every step in result { step.onset <= step.end }
@@ -81,9 +84,10 @@ fn is_at_least(loss: Amount, share: Percent, whole: Mass) -> Bool {
 
 // Returns how large a wiggle to ignore. Too much would hide a small step beside a large one, so it
 // follows the curve's own scatter. The lower limit is for noise that scatter misses, such as a
-// slow wobble. The upper one is for sparse curves, whose real bends look like scatter.
+// slow wobble. It stops rising at `max_wobble`, or a high minimum would blur a clean curve's large
+// steps. The upper one is for sparse curves, whose real bends look like scatter.
 fn noise_allowance(curve: Curve, min_fraction: F64) -> F64 {
-  (5.0 * smoothing.scatter(curve)).clamp(min_fraction / 20.0, min_fraction / 4.0)
+  (5.0 * smoothing.scatter(curve)).clamp(min(min_fraction / 20.0, max_wobble), min_fraction / 4.0)
 }
 
 // Returns the mass at a level, or the nearer of `low` and `high` if it's outside them.
