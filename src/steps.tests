@@ -293,6 +293,20 @@ test "the minimum doesn't depend on the unit of mass" {
   expect (F64(loss) / F64(unit) - 11.0).abs() < 1e-9
 }
 
+test "a step of exactly the minimum counts in a run that's weighed in micrograms" {
+  corners: List<(Temperature, Mass)> = [
+    (0, 10_000),
+    (50, 10_000),
+    (60, 7000),
+    (400, 7000),
+    (450, 6900),
+    (940, 6900),
+    (950, 5000),
+    (1000, 5000),
+  ]
+  expect losses(corners) == [3000, 100, 1900]
+}
+
 test "on a clean curve, a small step is found close to the start or to a large step" {
   reactions: List<Reaction> = [
     Reaction { peak: 55.0, scale: 14.0, loss: 3.0 },
