@@ -307,6 +307,33 @@ test "a step of exactly the minimum counts in a run that's weighed in micrograms
   expect losses(corners) == [3000, 100, 1900]
 }
 
+type Counts = Int where 1000 <= it <= 30_000
+type Power = Int where 0 <= it <= 13
+type Midway = Int where 100 <= it <= 850
+
+test "the losses between flat plateaus are exact in any unit" (
+  counts: (Counts, Counts, Counts),
+  at: Midway,
+  power: Power,
+) {
+  unit = Amount.units(Int(10).pow(power))
+  (a, b, c) = (unit * counts.0, unit * counts.1, unit * counts.2)
+  middle = Temperature(at)
+  drops = through([
+    (0, a + b + c),
+    (50, a + b + c),
+    (60, b + c),
+    (middle, b + c),
+    (middle + 50, c),
+    (940, c),
+    (950, 0),
+    (1000, 0),
+  ])
+
+  // With a window, the faintest ends of a smoothed step are trimmed off.
+  expect find(drops, Settings { ..usual, window: 0.0 }).map(step => step.loss) == [a, b, c]
+}
+
 test "on a clean curve, a small step is found close to the start or to a large step" {
   reactions: List<Reaction> = [
     Reaction { peak: 55.0, scale: 14.0, loss: 3.0 },
