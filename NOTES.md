@@ -24,7 +24,8 @@
 - A rate of loss that's highest at the very start or end of a run isn't a peak, so it makes no step.
   A step that the run cuts off after its peak counts what it had lost by then. As with any peak, the
   slowing has to stand out from the noise, so the run has to go a little past it.
-- A step that loses exactly `--min-loss` counts.
+- A step counts if its measured loss is exactly `--min-loss`. That loss is good to 11 digits of the
+  starting mass, but leaves out the step's faintest tails, so it can be a little short of the truth.
 - Wiggles count as noise up to five times the readings' scatter, but never above a quarter of
   `--min-loss`. They always do up to a twentieth of it, or 0.05% of the mass if that's less. So on a
   clean, dense curve, raising `--min-loss` above 1 only drops the smaller steps.

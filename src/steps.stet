@@ -18,6 +18,9 @@ const rebound_degrees = 20.0
 // The largest wiggle that's ignored in a curve with no scatter, as a fraction of the starting mass.
 const max_wobble = 0.0005
 
+// A smoothed mass is good to this many digits of the starting mass.
+const level_digits = 11
+
 pub fn find(curve: Curve, settings: Settings) -> List<Step> {
   // The steps are ordered by temperature, and never overlap.
   claim every step in result { step.onset <= step.end }
@@ -93,10 +96,14 @@ fn noise_allowance(curve: Curve, min_fraction: F64) -> F64 {
 // Returns the mass at a level, or the nearer of `low` and `high` if it's outside them.
 fn mass_between(curve: Curve, level: F64, low: Mass, high: Mass) -> Mass {
   require low <= high
+  claim low <= result <= high
 
-  Amount.units(
-    (level * F64(curve.first().mass.units)).round().to_int_clamped(low.units, high.units)
-  )
+  // Digits past `level_digits` are only the floats' rounding, so they're rounded away.
+  start = curve.first().mass.units
+  grain = Int(10).pow(max("{start}".size - level_digits, 0))
+  grains = (level * F64(start) / F64(grain)).round()
+  units = grains.to_int_clamped(low.units / grain - 1, high.units / grain + 1) * grain
+  Amount.units(units.clamp(low.units, high.units))
 }
 
 // Returns the extrapolated onset and end. They're where the tangent at the steepest point crosses
