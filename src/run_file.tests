@@ -22,6 +22,12 @@ test "an export may have other comments and columns, spaces, CR LF and a byte-or
     == [Point { temperature: 25, mass: 10 }, Point { temperature: 25.3, mass: 9 }]
 }
 
+test "other columns are ignored even if they share a name" {
+  run = parse("# material: Gypsum\ntemperature,unit,mass,unit\n25,C,10,mg\n30,C,9,mg\n")
+  expect run.curve.points
+    == [Point { temperature: 25, mass: 10 }, Point { temperature: 30, mass: 9 }]
+}
+
 test "a curve that cools is rejected with the index and the line of its first fault" {
   expect why_rejected(with_rows("25,10\n\n30,9\n29,8\n20,7\n"))
     == "temperature decreases at index 2 (line 6)"
