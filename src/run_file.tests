@@ -28,6 +28,36 @@ test "other columns are ignored even if they share a name" {
     == [Point { temperature: 25, mass: 10 }, Point { temperature: 30, mass: 9 }]
 }
 
+table Column  | heading: Str  | first: Str | second: Str {
+  temperature | "temperature" | "25"       | "30"
+  mass        | "mass"        | "10"       | "9"
+  padded_mass | " Mass "      | "10"       | "9"
+  unit        | "unit"        | "mg"       | "mg"
+  upper_unit  | "UNIT"        | "1"        | "2"
+  unnamed     | ""            | ""         | ""
+  blank       | " "           | "x"        | ""
+}
+
+test "a table is read if it has one temperature and one mass, whatever else it has" (
+  before: List<Column>,
+  after: List<Column>,
+) {
+  columns = before + [Column.temperature] + after
+  text = [
+    "# material: Gypsum",
+    columns.map(column => column.heading).join(","),
+    columns.map(column => column.first).join(","),
+    columns.map(column => column.second).join(","),
+  ].join("\n")
+
+  if columns.count(column => column is :temperature) == 1
+      and columns.count(column => column is :mass | :padded_mass) == 1 {
+    expect parse(text) == parse(with_rows("25,10\n30,9\n"))
+  } else {
+    expect why_rejected(text) != "accepted"
+  }
+}
+
 test "a curve that cools is rejected with the index and the line of its first fault" {
   expect why_rejected(with_rows("25,10\n\n30,9\n29,8\n20,7\n"))
     == "temperature decreases at index 2 (line 6)"
