@@ -41,8 +41,9 @@
 - The window narrows to nothing at each end of a run, so noise there is smoothed less. It's never
   wider than two thirds of the run's range.
 - A curve with no steps still counts in its tally. A rejected run counts in none.
-- A run is also rejected if it can't be read, has no material or two, has a bad row, never heats up,
-  or starts with no mass. A bad row is reported ahead of a fall in temperature.
+- A run is also rejected if it can't be read, has no material or two, lacks or repeats the
+  temperature or mass column, has a bad row, never heats up, or starts with no mass. A bad row is
+  reported ahead of a fall in temperature.
 - A link is followed only if it stays inside the folder.
 - Numbers are read to nine decimal places, so a smaller fall in temperature isn't seen. Temperatures
   go from -273.15 to a million, and masses from minus a billion to a billion.

@@ -15,6 +15,7 @@ pub type Problem =
   | second_material(line: Int)
   | bad_csv(line: Int, kind: csv.ErrorKind)
   | no_column(name: Text)
+  | second_column(name: Text)
   | bad_temperature(line: Int)
   | bad_mass(line: Int)
   | cools(index: Int, line: Int)
@@ -27,6 +28,7 @@ pub fn Problem.message(self) -> Text {
     :second_material(line) => "line {line}: the material is given twice"
     :bad_csv(line, kind) => "line {line}: {kind.message()}"
     :no_column(name) => "no column named {name}"
+    :second_column(name) => "more than one column is named {name}"
     :bad_temperature(line) => "line {line}: the temperature isn't a number from -273.15 to 1e6"
     :bad_mass(line) => "line {line}: the mass isn't a number from -1e9 to 1e9"
     :cools(index, line) => "temperature decreases at index {index} (line {line})"
@@ -84,14 +86,17 @@ fn find_material(comments: [Str]) -> Text {
 type Rows { points: List<Point> = [], lines: List<Int> = [] }
 
 fn read_rows(table_text: Str, lines_above: Size) -> Rows {
-  var reader = csv.named_reader(table_text, ',')
-  reader.rename_columns(name => name.trim().lower_ascii())
-  temperature_column = find_column(reader.names, "temperature")
-  mass_column = find_column(reader.names, "mass")
+  // csv.named_reader would refuse two columns with one name, even those that aren't used.
+  var reader = csv.reader(table_text, ',')
+  headings = if reader.next() { reader.row.map(name => name.trim().lower_ascii()) } else { [] }
+  temperature_column = find_column(headings, "temperature")
+  mass_column = find_column(headings, "mass")
 
   var rows = Rows {}
   while reader.next() {
     line = lines_above + reader.line
+    if reader.row.size != headings.size { fail Problem.bad_csv(line, :wrong_cell_count) }
+
     temperature =
       parse_temperature(reader.row[temperature_column]) else fail Problem.bad_temperature(line)
     mass = parse_mass(reader.row[mass_column]) else fail Problem.bad_mass(line)
@@ -102,8 +107,9 @@ fn read_rows(table_text: Str, lines_above: Size) -> Rows {
   rows
 }
 
-fn find_column(names: [Text], name: Str) -> Size {
-  names.find_where(heading => heading == name) else fail Problem.no_column(name)
+fn find_column(headings: [Text], name: Str) -> Size {
+  if headings.count(heading => heading == name) > 1 { fail Problem.second_column(name) }
+  headings.find_where(heading => heading == name) else fail Problem.no_column(name)
 }
 
 fn parse_temperature(cell: Str) -> Temperature? { Temperature.of(try parse_number<Degrees>(cell)) }

@@ -86,19 +86,20 @@ test "a material's name loses any kind of space around it, and nothing else" {
 }
 
 test why_rejected {
-  ""                                  => "no \"# material: NAME\" line above the data"
-  "# material: \ntemperature,mass\n"  => "no \"# material: NAME\" line above the data"
-  "# material: A\n# material: B\n"    => "line 2: the material is given twice"
-  "# material: A"                     => "no column named temperature"
-  "# material: A\ntemperature,weight" => "no column named mass"
-  with_rows("25,\"10\n")              => "line 3: a quote isn't closed"
-  with_rows("")                       => "the temperature never rises"
-  with_rows("25,0\n30,0\n")           => "the first mass isn't above zero"
-  with_rows("-273.15,1e9\n1e6,-1e9")  => "accepted"
+  ""                                     => "no \"# material: NAME\" line above the data"
+  "# material: \ntemperature,mass\n"     => "no \"# material: NAME\" line above the data"
+  "# material: A\n# material: B\n"       => "line 2: the material is given twice"
+  "# material: A"                        => "no column named temperature"
+  "# material: A\ntemperature,weight"    => "no column named mass"
+  "# material: A\ntemperature,mass,Mass" => "more than one column is named mass"
+  with_rows("25,\"10\n")                 => "line 3: a quote isn't closed"
+  with_rows("")                          => "the temperature never rises"
+  with_rows("25,0\n30,0\n")              => "the first mass isn't above zero"
+  with_rows("-273.15,1e9\n1e6,-1e9")     => "accepted"
 }
 
-test "a short row is rejected" {
-  expect parse(with_rows("25,10\n30\n")) fails :bad_csv(4, :wrong_cell_count)
+test "a short or a long row is rejected" {
+  expect parse(with_rows("25,10\n{each("30", "30,9,5")}\n")) fails :bad_csv(4, :wrong_cell_count)
 }
 
 test "a cell that isn't a number in range is rejected with its line" {
