@@ -89,10 +89,11 @@ Proved, for every input:
 - **Order doesn't matter.** For the same outcomes, the final tables are the same in whatever order
   the curves were added.
 
-The proofs rely on Stet's lock to make each addition one step. They don't follow the shared tallies
-from the tasks to the final tables, so it's only tested that the tables are given the tallies that
-the tasks added to. They say nothing about a run of the program that panics. Overflow and indexes
-that the compiler couldn't prove safe are checked at run time, and would stop the program.
+The final tallies are proved to be read from the shared ones after every run is done, and only the
+runs add to those. The proofs rely on Stet's lock to make each addition one step, and to keep the
+tallies between one call and the next. That `main` then hands them to the tables is only tested. The
+proofs say nothing about a run of the program that panics. Overflow and indexes that the compiler
+couldn't prove safe are checked at run time, and would stop the program.
 
 Only tested:
 - That the steps found are the real ones, and their numbers are accurate. They're compared with

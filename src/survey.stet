@@ -31,10 +31,23 @@ pub fn run(folder: Path, files: [Text], settings: Settings) -> Survey {
   // The steps that are listed keep the rules, against the total that's listed with them.
   claim every (_, outcome) in result.outcomes { keeps_rules(outcome) }
 
-  with Board = Tallies() {
-    outcomes = share_out(folder, files, settings)
-    Survey { outcomes, tallies: Board.snapshot() }
+  // Only the runs add to the tallies, and what's returned is just what was gathered from them.
+  claim never uses Board.add_curve except [share_out]
+  claim gather.calls.size <= 1 and gather returned result
+
+  with Board = Tallies() { gather(folder, files, settings) }
+}
+
+fn gather(folder: Path, files: [Text], settings: Settings) -> Survey {
+  // The tallies that are returned are the board's, once every run is done.
+  claim before Board.snapshot() { share_out returned _ }
+  claim share_out.calls.size <= 1
+  claim if succeeds {
+    share_out returned result.outcomes and Board.snapshot returned result.tallies
   }
+
+  outcomes = share_out(folder, files, settings)
+  Survey { outcomes, tallies: Board.snapshot() }
 }
 
 fn share_out(folder: Path, files: [Text], settings: Settings) -> List<(Text, Outcome)> {
