@@ -63,6 +63,11 @@ test "a curve that cools is rejected with the index and the line of its first fa
     == "temperature decreases at index 2 (line 6)"
 }
 
+test "a fault's line counts each line of a cell that has several" {
+  expect why_rejected("# material: A\ntemperature,mass,note\n25,10,\"new\npan\"\n24,9,\n")
+    == "temperature decreases at index 1 (line 5)"
+}
+
 test "the first fault is found wherever it is in a long run" (before: u8, after: List<u8>) {
   // The run holds each temperature for two readings, and then falls by the least that can be seen.
   rising = List.filled_by(Int(before) + 1, index => Degrees(index / 2))

@@ -136,6 +136,10 @@ test "a gain at the start of a drifting run doesn't change its step" (
   expect (step.onset - expected.onset).abs() < 0.5 and (step.end - expected.end).abs() < 0.5
 }
 
+test "a steady loss after a late gain isn't taken for the drift of the whole run" {
+  expect losses([(0, 100), (50, 100), (100, 98), (200, 98), (300, 101), (1000, 30)]) == [2]
+}
+
 test "noise and drift alone make no step" (seed: u64, drift: u8) {
   expect_found(Experiment { reactions: [], drift: F64(drift) / 10.0, noise: 0.15, seed }, 0.0, 0.0)
 }
@@ -255,6 +259,14 @@ test "on a clean curve, raising the minimum only drops the steps that are below 
   large = find(clean, usual).filter(step => step.loss * 100 >= clean.first().mass * minimum)
   found = find(clean, Settings { ..usual, min_loss: Percent(minimum) })
   expect found.map(step => (step.onset, step.end)) == large.map(step => (step.onset, step.end))
+}
+
+test "on a noisy curve, raising the minimum keeps the noise from splitting a step" {
+  reaction = Reaction { peak: 500.0, scale: 60.0, loss: 30.0 }
+  noisy = Experiment { reactions: [reaction], readings: 400, noise: 2.0 }.curve()
+  expect find(noisy, usual).size > 1
+  [step] = find(noisy, Settings { ..usual, min_loss: 10 }) else panic("one step")
+  expect (step.loss - 30).abs() < 4
 }
 
 test "a small step is found beside a large one, unless it's below the minimum" {
@@ -450,6 +462,22 @@ test "one bad reading makes no step on a plateau, and leaves the other reactions
     // So can the 0.05 mg in its tails. The slowest of the steps loses that much in under 2 °C.
     expect (step.loss - expected.loss).abs() < 0.55 and (step.onset - expected.onset).abs() < 2
   }
+}
+
+test "a dip is a step only if it outlasts the window plus 20 °C" {
+  (window, back_at, count) = each((10.0, Temperature(215), 1), (10.0, 240, 2), (80.0, 240, 1))
+  dip = through([
+    (0, 100),
+    (200, 100),
+    (201, 80),
+    (back_at, 80),
+    (back_at + 1, 100),
+    (600, 100),
+    (700, 60),
+    (1000, 60),
+  ])
+  found = find(dip, Settings { ..usual, window })
+  expect found.size == count and (found.sum(step => step.loss) - 40).abs() < 0.01
 }
 
 test "a loss that's regained only much later is a step in full" {
