@@ -21,14 +21,19 @@ pub fn find(levels: [F64], noise: F64) -> List<Peak> {
   claim in_order(result, levels.size - 1)
 
   rates = List.filled_by(levels.size - 1, index => levels[index] - levels[index + 1])
-  peaks = split_at_valleys(rates, taut_string.pull_tight(levels, noise))
+  stretches = taut_string.pull_tight(levels, noise)
+  peaks = split_at_valleys(rates, stretches)
   first = peaks.first() else return []
 
   // Buoyancy lifts the mass as a run starts. That's quieter than any plateau, but says nothing of
   // the drift, which is therefore judged from where the lift ends.
   crest = lowest(0, first.top + 1, at => -levels[at])
-  settled = if levels[crest] - levels[0] > noise / 2.0 { crest } else { 0 }
-  background = background_rate(rates[settled..], taut_string.pull_tight(levels[settled..], noise))
+  background = if levels[crest] - levels[0] > noise / 2.0 {
+    background_rate(rates[crest..], taut_string.pull_tight(levels[crest..], noise))
+  } else {
+    background_rate(rates, stretches)
+  }
+
   peaks.map(peak => trim_tails(peak, levels, background))
 }
 
