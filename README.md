@@ -45,7 +45,8 @@ That prints the following. The first four lines come in the order that the curve
 | `-j`, `--jobs N` | all | Uses at most N cores. |
 
 It exits with 0 if every run was counted, 1 if any was rejected, 2 if it couldn't start, and 3 if
-its output couldn't be written. It only reads the folder that it's given, and changes no file.
+its output couldn't be written. A closed pipe, as with `| head`, ends it quietly with 141. It only
+reads the folder that it's given, and changes no file.
 
 ## A run's file
 
@@ -64,10 +65,13 @@ headings, are ignored.
 A step is a peak in the smoothed rate of loss that stands out from the curve's noise. Its onset and
 end are extrapolated: they're where the tangent at the steepest point crosses the mass before the
 step, and the mass after it. Its loss is the difference between those two masses. A curve's `total`
-is its first mass less its last, so it also has any drift, and any loss that made no peak.
+is its first mass less its last, so it also has any drift, and any loss that made no peak. If the
+curve also gains mass, a step's loss is cut to what fits in that total.
 
 Smoothing widens a step that's sharp compared with the window. Its onset can come early, and its end
 late, by up to a quarter of the window, so only compare onsets that were found with the same one.
+Noise narrows a step that's broad and shallow. With 0.05% of noise, the onset of a 5% step that's
+200 °C wide comes about 20 °C late by default, and about right at `--window 40`.
 
 ## What's proved, and what's only tested
 
@@ -98,8 +102,8 @@ couldn't prove safe are checked at run time, and would stop the program.
 Only tested:
 - That the steps found are the real ones, and their numbers are accurate. They're compared with
   made-up curves whose answers are known, but not with an instrument's. Those have symmetric and
-  lopsided steps, noise and drift, steps that are near an end or cut off, and windows from 0 to
-  150 °C.
+  lopsided steps, noise, drift, buoyancy, bad readings, steps that are near an end or cut off, and
+  windows from 0 to 150 °C.
 - What's printed, its rounding, the options and the exit codes. The final tables are compared with a
   plain model's, on generated folders.
 - That the runs really are shared among as many cores as `--jobs` allows, and that each printed
