@@ -1,32 +1,18 @@
 # Notes
 
 ## Open questions
-- **What is the total loss of a curve that also gains mass?** It's taken to be the first mass less
-  the last. So that the steps never add up to more, they count only mass that lies between those
-  two, and count it once. A curve that goes from 100 to 80 and back up to 90 has a step of 10, and
-  one that ends heavier than it began has no steps. Mass that's lost, regained much later and lost
-  again goes to the first of those steps, so the second can shrink or vanish.
 - **Should bad readings be discarded?** None is. One on a plateau makes no step, but one inside a
   step can split it in two. A bad first or last reading changes the total loss, and can remove every
   step. The alternative is to drop a reading that's far from its neighbors, or to reject the run.
-- **Should a loss that never visibly peaks be a step?** It isn't, and shows only in the total. That
-  covers a hold that starts or ends the run, and a step that's cut off just past its peak: a clean
-  30% step that's cut off 5 °C past it is missed, unless `--min-loss` is lowered to 0.1. The
-  alternative is to list such a loss as an unfinished step, which would enter the averages.
 - **Is a slow loss beside a step part of it?** It is, unless it goes on at the same rate on every
   plateau, when it's drift. So a drop of 60% followed by a slow 10% is one step of 70%. Drift also
   goes into the steps if the run gains mass slowly or midway, or has a bad reading: 2% of it can turn
   a 3% step into 4.8%. The alternative is to end a step at its own plateaus, whatever their slope.
-- **Should noise have an option of its own?** `--min-loss` limits how much is taken for noise. So a
-  very low minimum can break a noisy step into many, and a high one can merge steps in a noisy or
-  sparse curve.
 - **Should a fall in temperature be reported ahead of a bad row?** A file with both is rejected for
   the row, even if the fall comes first, so the fall's index shows only once the row is mended.
 - **Which onsets are averaged together?** A material's first steps are, then its second steps, and
   so on. If one curve has an extra early step, such as moisture, its later steps are averaged with
   the wrong ones. The table shows how many curves went into each average, so that this can be seen.
-- **Where does a fault's index start?** At 0, for the first row of data. It names the point that's
-  colder than the one before. The message gives the line of the file too.
 - **What does a run's file look like?** The spec doesn't say, so README.md defines a format. A
   spreadsheet that saves `# material: Gypsum,` makes a material named "Gypsum,", with its own tally.
   So does an accent that's encoded another way. The alternative is to tidy names before matching.
@@ -40,6 +26,17 @@
 6. The final table is the same however the curves were shared among the tasks.
 
 ## Other rules
+- A curve's total loss is its first mass less its last. The steps count only mass that lies between
+  those two, so a curve that goes from 100 to 80 and back up to 90 has a step of 10, and one that
+  ends heavier than it began has none.
+- Mass that's lost, regained much later and lost again goes to the earlier step, so the later one
+  can shrink or vanish.
+- A loss that never peaks is no step, and shows only in the total.
+- Noise has no option of its own. `--min-loss` limits how much is taken for noise, so a very low one
+  can break a noisy step into many, and a high one can merge steps in a noisy or sparse curve.
+- A fault's index starts at 0, for the first row of data, and names the point that's colder than the
+  one before. The message gives the line of the file too.
+- A run's file has the format that README.md gives.
 - A rate of loss that's highest at the very start or end of a run isn't a peak, so it makes no step.
   A step that the run cuts off after its peak counts what it had lost by then. As with any peak, the
   slowing has to stand out from the noise, so the run has to go a little past it.
