@@ -27,11 +27,14 @@ fn Reaction.onset_and_end(self) -> (F64, F64) {
 }
 
 // A run of 100 mg from 25 to 1,000 °C. `drift` is the mg that it loses steadily over that range,
-// and `noise` is the most that a reading is off by.
+// and `noise` is the most that a reading is off by. It gains `buoyancy` mg ever more slowly, about
+// two thirds of it in the first `settling` °C.
 data Experiment {
   reactions: List<Reaction>,
   readings: Size = 2000,
   drift: F64 = 0.0,
+  buoyancy: F64 = 0.0,
+  settling: F64 = 1.0,
   noise: F64 = 0.0,
   seed: u64 = 0,
 }
@@ -42,7 +45,8 @@ fn Experiment.curve(self) -> Curve {
     along = F64(index) / F64(@readings - 1)
     temperature = 25.0 + 975.0 * along
     lost = @reactions.sum(reaction => reaction.lost_by(temperature))
-    mass = 100.0 - lost - @drift * along + @noise * (2.0 * rng.float() - 1.0)
+    gained = @buoyancy * (1.0 - ((25.0 - temperature) / @settling).exp())
+    mass = 100.0 + gained - lost - @drift * along + @noise * (2.0 * rng.float() - 1.0)
     Point {
       temperature: Degrees.from_float(temperature, :half_even) else panic("it's in range"),
       mass: Amount.from_float(mass, :half_even) else panic("it's in range"),
@@ -134,6 +138,25 @@ test "a gain at the start of a drifting run doesn't change its step" (
   [step] = find(lifted(plain, F64(gain) / 1000.0, F64(span)), usual) else panic("one step")
   expect (step.loss - expected.loss).abs() < 0.05
   expect (step.onset - expected.onset).abs() < 0.5 and (step.end - expected.end).abs() < 0.5
+}
+
+test "a char's slow loss isn't put into the step before it" {
+  char = through([(25, 10), (300, 10), (320, 4), (900, 3)])
+  [step] = find(char, Settings { ..usual, window: each(0.0, 10.0) }) else panic("one step")
+  expect 5.95 <= step.loss <= 6.1 and (step.end - 320).abs() < 0.5 and char.total_loss() == 7
+}
+
+test "the drift that follows buoyancy and a flat stretch isn't put into a step" {
+  drifting = through([(25, 10), (75, 10.02), (150, 10.02), (420, 9.96), (460, 9.65), (900, 9.55)])
+  [step] = find(drifting, Settings { ..usual, window: each(0.0, 10.0) }) else panic("one step")
+  expect 0.3 <= step.loss <= 0.35 and (step.onset - 420).abs() <= 3
+}
+
+test "gradual buoyancy doesn't put a run's drift into a step" {
+  reaction = Reaction { peak: 500.0, scale: 15.0, loss: 3.0 }
+  gradual = Experiment { reactions: [reaction], drift: 2.0, buoyancy: 0.4, settling: 100.0 }
+  [step] = find(gradual.curve(), usual) else panic("one step")
+  expect 3 < step.loss < 3.5 and (step.onset - 470).abs() < 3
 }
 
 test "a steady loss after a late gain isn't taken for the drift of the whole run" {
