@@ -159,6 +159,87 @@ test "gradual buoyancy doesn't put a run's drift into a step" {
   expect 3 < step.loss < 3.5 and (step.onset - 470).abs() < 3
 }
 
+// This is in µg per °C, in a run of 100 mg.
+type Slope = Int where 0 <= it <= 30
+type Onset = Int where 300 <= it <= 800
+type Width = Int where 5 <= it <= 60
+type Loss = Int where 20 <= it <= 60
+
+test "a step ends at its own plateaus, however each of them slopes" (
+  slopes: (Slope, Slope),
+  onset: Onset,
+  width: Width,
+  loss: Loss,
+) {
+  end = onset + width
+  above = 100 - Amount(0.001) * slopes.0 * (onset - 100)
+  last = above - Amount(loss) - Amount(0.001) * slopes.1 * (1000 - end)
+  sloping = through([
+    (0, 100),
+    (100, 100),
+    (Temperature(onset), above),
+    (Temperature(end), above - Amount(loss)),
+    (1000, last),
+  ])
+  [step] = find(sloping, Settings { ..usual, window: 0.0 }) else panic("one step")
+
+  // Up to 0.25 mg on each side is within the noise allowance, and takes under 0.8 °C to lose.
+  expect -0.01 < step.loss - Amount(loss) < 0.5
+  expect (step.onset - Degrees(onset)).abs() < 0.8 and (step.end - Degrees(end)).abs() < 0.8
+}
+
+type Settling = Int where 1 <= it <= 300
+
+test "buoyancy doesn't put a run's drift into its step, however gradual it is" (
+  gain: GainMicrograms,
+  settling: Settling,
+  scale: StepScale,
+  shape: Shape,
+) {
+  reaction = Reaction { peak: 500.0, scale: F64(scale), loss: 3.0, shape }
+  plain = Experiment { reactions: [reaction], drift: 2.0 }
+  gradual = Experiment { ..plain, buoyancy: F64(gain) / 1000.0, settling: F64(settling) }
+  [step] = find(gradual.curve(), usual) else panic("one step")
+  expect 2.95 < step.loss < 3.5 and (F64(step.onset) - reaction.onset_and_end().0).abs() < 3.0
+}
+
+// Returns the onset and end of a curve's one step, and the percentage that it loses.
+fn only_step(curve: Curve) -> (F64, F64, F64) {
+  [step] = find(curve, usual) else panic("one step")
+  (F64(step.onset), F64(step.end), 100.0 * F64(step.loss) / F64(curve.first().mass))
+}
+
+fn expect_close(found: (F64, F64, F64), expected: (F64, F64, F64)) {
+  expect (found.0 - expected.0).abs() <= 0.5 and (found.1 - expected.1).abs() <= 0.5
+  expect (found.2 - expected.2).abs() <= 0.1
+}
+
+// Labs compare new runs with their old results, which the numbers in these two tests are.
+test "a smooth step between flat plateaus keeps its tails, however broad it is" {
+  (shape, scale, expected) = each(
+    (Shape.symmetric, 2.0, (495.0, 505.0, 29.97)),
+    (:symmetric, 20.0, (459.9, 540.1, 29.96)),
+    (:symmetric, 40.0, (420.0, 580.0, 29.96)),
+    (:symmetric, 70.0, (360.6, 639.5, 29.88)),
+    (:lopsided, 2.0, (495.0, 503.2, 29.98)),
+    (:lopsided, 20.0, (465.5, 520.1, 29.97)),
+    (:lopsided, 40.0, (431.2, 540.1, 29.97)),
+    (:lopsided, 70.0, (379.9, 570.0, 29.97)),
+  )
+  reaction = Reaction { peak: 500.0, scale, loss: 30.0, shape }
+  expect_close(only_step(Experiment { reactions: [reaction] }.curve()), expected)
+}
+
+test "a step of straight lines between flat plateaus keeps its tails too" {
+  expect_close(only_step(through([(0, 10), (50, 10), (950, 4), (1000, 4)])), (50.0, 950.0, 60.0))
+
+  short_tail = through([(25, 10), (300, 10), (320, 5), (400, 4), (900, 4)])
+  expect_close(only_step(short_tail), (300.0, 324.0, 59.99))
+
+  long_tails = through([(25, 10), (100, 10), (300, 9.5), (500, 5), (700, 4.5), (760, 4.5)])
+  expect_close(only_step(long_tails), (277.8, 522.2, 54.99))
+}
+
 test "a steady loss after a late gain isn't taken for the drift of the whole run" {
   expect losses([(0, 100), (50, 100), (100, 98), (200, 98), (300, 101), (1000, 30)]) == [2]
 }
