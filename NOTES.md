@@ -4,10 +4,6 @@
 - **Should bad readings be discarded?** None is. One on a plateau makes no step, but one inside a
   step can split it in two. A bad first or last reading changes the total loss, and can remove every
   step. The alternative is to drop a reading that's far from its neighbors, or to reject the run.
-- **Is a slow loss beside a step part of it?** It is, unless it goes on at the same rate on every
-  plateau, when it's drift. So a drop of 60% followed by a slow 10% is one step of 70%. Drift also
-  goes into the steps if the run gains mass slowly or midway, or has a bad reading: 2% of it can turn
-  a 3% step into 4.8%. The alternative is to end a step at its own plateaus, whatever their slope.
 - **Should a fall in temperature be reported ahead of a bad row?** A file with both is rejected for
   the row, even if the fall comes first, so the fall's index shows only once the row is mended.
 - **Which onsets are averaged together?** A material's first steps are, then its second steps, and
@@ -49,8 +45,10 @@
   a bad reading on a plateau makes no step.
 - A temperature may be held. Mass lost during a hold is a step at that temperature, unless the hold
   starts or ends the run, when it's only in the total.
+- A step ends at its own plateaus, even sloping ones, and has the drift between its own ends. Loss
+  beyond them is only in the total. README.md gives the rule that tells a plateau from a tail.
 - The drift is the rate of loss on the quietest plateau, judged from the end of any gain that starts
-  the run. A step ends where its rate is back down to that, and has the drift between its own ends.
+  the run. A step never goes on past where its rate is back down to that, however steep it is.
 - Steps that run together are split where the loss is slowest. A shoulder with no dip of its own is
   part of its neighbor.
 - A curve is resampled at 2,000 even temperatures, so finer detail isn't seen.

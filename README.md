@@ -68,6 +68,17 @@ step, and the mass after it. Its loss is the difference between those two masses
 is its first mass less its last, so it also has any drift, and any loss that made no peak. If the
 curve also gains mass, a step's loss is cut to what fits in that total.
 
+A step ends at its own plateaus, even sloping ones, and a slow loss beyond them is only in the total.
+The rule is that a tail dies away, and a plateau doesn't. It's judged by the step's *span*, which is
+its width at half its fastest rate, or 60 °C if that's more. A loss beside a step is a plateau from
+where it's down to a fifth of that fastest rate, and stops halving with each span. It has to keep
+that up for three spans, or for one if it runs into the next step or the end of the run.
+
+So a slow loss stays in the step if it's faster than that, shorter, or fades sooner. So does one
+that's small enough to be noise, which by default is at most 0.25% on each side. And a real tail is
+left out if it's that slow, steady and long. Where two broad steps' tails meet, or in a noisy run, a
+little of a tail can pass for a plateau.
+
 Smoothing widens a step that's sharp compared with the window. Its onset can come early, and its end
 late, by up to a quarter of the window, so only compare onsets that were found with the same one.
 Noise narrows a step that's broad and shallow. With 0.05% of noise, the onset of a 5% step that's

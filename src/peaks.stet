@@ -1,4 +1,5 @@
 // Finds where the rate of loss peaks in a smoothed curve, and how far each peak reaches.
+import ./plateaus { Gauge }
 import ./taut_string { Stretch }
 
 // A peak ends where the rate is back down to the background, plus this share of its height.
@@ -15,8 +16,8 @@ pub spec fn in_order(peaks: [Peak], last: Int) -> Bool {
 }
 
 // Returns the peaks in order. Wiggles of up to `noise` in the levels don't make a peak, and nor
-// does a rate that's highest at either end.
-pub fn find(levels: [F64], noise: F64) -> List<Peak> {
+// does a rate that's highest at either end. A sloping plateau lasts at least `min_span` cells.
+pub fn find(levels: [F64], noise: F64, min_span: Size) -> List<Peak> {
   require not levels.is_empty()
   claim in_order(result, levels.size - 1)
 
@@ -34,7 +35,13 @@ pub fn find(levels: [F64], noise: F64) -> List<Peak> {
     background_rate(rates, stretches)
   }
 
-  peaks.map(peak => trim_tails(peak, levels, background))
+  List.filled_by(peaks.size, index => {
+    peak = trim_tails(peaks[index], levels, background)
+    gauge = Gauge(levels[peak.from..peak.to + 1], noise, min_span)
+    earlier = peaks.get(index - 1)?.top else 0
+    later = peaks.get(index + 1)?.top else rates.size
+    trim_slow_losses(peak, levels, gauge, earlier, later)
+  })
 }
 
 // Each peak reaches to the slowest point between it and the next, or else to the end of the curve.
@@ -90,6 +97,23 @@ fn trim_tails(peak: Peak, levels: [F64], background: F64) -> Peak {
     top: peak.top,
     to: lowest(peak.top + 1, peak.to + 1, at => levels[at] + cutoff * F64(at)),
   }
+}
+
+// Ends a peak at its own plateaus, where they slope more than the background, as a char's does.
+// `earlier` and `later` are the tops of the peaks beside it, or else the ends of the curve.
+fn trim_slow_losses(peak: Peak, levels: [F64], gauge: Gauge, earlier: Size, later: Size) -> Peak {
+  claim peak.from <= result.from and result.to <= peak.to
+
+  var trimmed = peak
+  if gauge.nearest(levels, peak.top, peak.from, earlier) is some(before) {
+    trimmed.from = trim_tails(Peak { ..peak, from: before.at }, levels, before.rate).from
+  }
+
+  if gauge.nearest(levels, peak.top + 1, peak.to, later) is some(after) {
+    trimmed.to = trim_tails(Peak { ..peak, to: after.at }, levels, after.rate).to
+  }
+
+  trimmed
 }
 
 // Returns the first index in `from..to` that has the lowest score.

@@ -1,7 +1,7 @@
 // Finds the peaks of a curve that loses these amounts in turn.
 fn peaks_of(losses: [Int]) -> List<Peak> {
   levels = List.filled_by(losses.size + 1, index => F64(1000 - losses[..index].sum()))
-  find(levels, 1.0)
+  find(levels, 1.0, 3)
 }
 
 test "a peak leaves out the plateaus around it" {

@@ -1,6 +1,7 @@
 // Turns the peaks in a curve's rate of loss into steps, each with an onset, an end and a mass lost.
 import ./curve { Amount, Curve, Degrees, Mass, Temperature }
 import ./peaks { Peak }
+import ./plateaus
 import ./smoothing { Window }
 
 pub data Step { onset: Temperature, end: Temperature, loss: Amount }
@@ -46,7 +47,8 @@ pub fn find(curve: Curve, settings: Settings) -> List<Step> {
   }
 
   levels = smoothing.smooth(curve, settings.window)
-  found = peaks.find(levels, noise_allowance(curve, F64(settings.min_loss) / 100.0))
+  min_span = cells_in(curve, plateaus.min_span_degrees)
+  found = peaks.find(levels, noise_allowance(curve, F64(settings.min_loss) / 100.0), min_span)
 
   // If a curve also gains mass, its drops add up to more than its total loss. So a step only counts
   // mass that's still gone at the end of the run, and that no earlier step has counted.
@@ -75,10 +77,15 @@ pub fn find(curve: Curve, settings: Settings) -> List<Step> {
 // Returns the level where a peak ends, or the highest that it comes straight back to. A bad reading
 // or a knock would otherwise count as a step, and use up the mass that the real ones go on to lose.
 fn level_after_rebound(curve: Curve, levels: [F64], peak: Peak, window: Window) -> F64 {
-  reach = ((window + rebound_degrees) / smoothing.cell_width(curve)).to_int_clamped(0, levels.size)
+  reach = cells_in(curve, window + rebound_degrees)
   var highest = levels[peak.to]
   for at in peak.to..min(peak.top + reach, levels.size) { highest = max(highest, levels[at]) }
   highest
+}
+
+// Returns how many cells there are in a range of temperature, up to the whole run's.
+fn cells_in(curve: Curve, degrees: F64) -> Size {
+  (degrees / smoothing.cell_width(curve)).to_int_clamped(0, smoothing.cell_count)
 }
 
 fn is_at_least(loss: Amount, share: Percent, whole: Mass) -> Bool {

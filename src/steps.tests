@@ -188,6 +188,60 @@ test "a step ends at its own plateaus, however each of them slopes" (
   expect (step.onset - Degrees(onset)).abs() < 0.8 and (step.end - Degrees(end)).abs() < 0.8
 }
 
+test "a slow loss between two steps is in neither" {
+  found = losses([(25, 100), (300, 100), (320, 60), (400, 59), (420, 30), (900, 30)])
+  expect found.map(loss => F64(loss).round()) == [40.0, 29.0]
+}
+
+// Whether a step of 40 mg over `width` °C takes in a loss that follows it at `share` of its rate.
+// That lasts for `length` °C, and the run then stays flat for `flat` °C.
+fn is_tail(width: Int, share: Amount, length: Int, flat: Int) -> Bool {
+  last = 60 - (share * 40 * length).div(width, :down)
+  corners: List<(Temperature, Mass)> = [
+    (0, 100),
+    (100, 100),
+    (Temperature(100 + width), 60),
+    (Temperature(100 + width + length), last),
+    (Temperature(100 + width + length + flat), last),
+  ]
+
+  // A window would widen the step by a few degrees, and so give it a little of any slope.
+  [step] = find(through(corners), Settings { ..usual, window: 0.0 }) else panic("one step")
+  expect (step.loss - 40).abs() < 0.1 or (step.loss - (100 - last)).abs() < 0.1
+  step.loss > 40.5
+}
+
+// These are the limits that README.md gives.
+test is_tail {
+  40, 0.18, 200, 0    => false
+  40, 0.22, 200, 0    => true
+  20, 0.02, 70, 0     => false
+  20, 0.02, 50, 0     => true
+  20, 0.02, 190, 300  => false
+  20, 0.02, 150, 300  => true
+  200, 0.05, 220, 0   => false
+  200, 0.05, 180, 0   => true
+  200, 0.05, 620, 200 => false
+  200, 0.05, 500, 200 => true
+}
+
+test "a slow loss that fades is a tail only if it halves within a span" {
+  (halving, is_kept) = each((50.0, true), (80.0, false))
+  fading = Curve(List.filled_by(1001, degrees => {
+    past = max(F64(degrees) - 320.0, 0.0)
+    mass = 100.0
+      - 3.0 * (F64(degrees) - 300.0).clamp(0.0, 20.0)
+      - 10.0 * (1.0 - F64(0.5).pow(past / halving))
+    Point {
+      temperature: Temperature(degrees),
+      mass: Amount.from_float(mass, :half_even) else panic("it's in range"),
+    }
+  }))
+
+  [step] = find(fading, usual) else panic("one step")
+  expect if is_kept { step.loss > 69 } else { step.loss < 61.5 }
+}
+
 type Settling = Int where 1 <= it <= 300
 
 test "buoyancy doesn't put a run's drift into its step, however gradual it is" (
