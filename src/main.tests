@@ -225,3 +225,88 @@ test "a reader that goes away ends the tool with 141" with scenarios {
     expect process.wait_for_exit(1m) == 141
   })
 }
+
+// Returns a run of the material M. Its rows have spaces between them.
+fn run_of(rows: Str) -> Text {
+  "# material: M\ntemperature,mass\n{rows.replace(" ", "\n")}\n"
+}
+
+// Runs the command with no smoothing, on files that are named a.csv, b.csv and so on.
+fn expect_unsmoothed(runs: [Text], expected: CommandResult) {
+  with_tool(() => {
+    for index, text in runs { write_file("given/{Char(u8('a' + index))}.csv", text) }
+    expect run_command("given --window 0 --jobs 1") == expected
+  })
+}
+
+test "a bad reading doesn't split a step" with scenarios {
+  expected = """
+    a.csv: 1 step, 1 reading left out. M so far: 1 curve, 1 step, average onsets 300.0 °C
+
+    Steps
+    File   Material   Step  Onset °C  End °C  Mass lost  % lost
+    a.csv  M             1     300.0   320.0      1.000   10.00
+    a.csv  M         total                        1.000   10.00
+
+    Materials
+    Material  Curves  Steps  Average onsets °C (curves in each)
+    M              1      1  300.0 (1)
+
+    Rejected: none
+
+    """
+  runs: List<Text> = [run_of("25,10 300,10 308,9.6 310,0 312,9.4 314,9.3 320,9 1025,9")]
+  expect_unsmoothed(runs, CommandResult { exit_code: 0, stdout: expected })
+}
+
+test "a spike is more than 2% from both its neighbors, which are within 10 °C" with scenarios {
+  expected = """
+    a.csv: 1 step, 2 readings left out. M so far: 1 curve, 1 step, average onsets 300.0 °C
+    b.csv: 1 step. M so far: 2 curves, 2 steps, average onsets 300.0 °C
+    c.csv: 1 step. M so far: 3 curves, 3 steps, average onsets 300.0 °C
+
+    Steps
+    File   Material   Step  Onset °C  End °C  Mass lost  % lost
+    a.csv  M             1     300.0   320.0      4.000   40.00
+    a.csv  M         total                        4.000   40.00
+    b.csv  M             1     300.0   320.0      4.000   40.00
+    b.csv  M         total                        4.000   40.00
+    c.csv  M             1     300.0   320.0      4.000   40.00
+    c.csv  M         total                        4.000   40.00
+
+    Materials
+    Material  Curves  Steps  Average onsets °C (curves in each)
+    M              3      3  300.0 (3)
+
+    Rejected: none
+
+    """
+  runs: List<Text> = [
+    run_of("25,10 300,10 320,6 590,6 600,6.201 610,6 690,6 700,5.799 710,6 1025,6"),
+    run_of("25,10 300,10 320,6 595,6 600,5.8 605,6 1025,6"),
+    run_of("25,10 300,10 320,6 589,6 600,5.7 605,6 1025,6"),
+  ]
+  expect_unsmoothed(runs, CommandResult { exit_code: 0, stdout: expected })
+}
+
+test "a spike doesn't hide a fall in temperature, or move its index" with scenarios {
+  expected = """
+    a.csv: rejected: temperature decreases at index 4 (line 7)
+    b.csv: rejected: temperature decreases at index 2 (line 5)
+
+    Steps: none
+
+    Materials: none
+
+    Rejected
+    File   Reason
+    a.csv  temperature decreases at index 4 (line 7)
+    b.csv  temperature decreases at index 2 (line 5)
+
+    """
+  runs: List<Text> = [
+    run_of("25,10 30,10 35,0 40,10 39,10 300,10 320,6 1025,6"),
+    run_of("25,10 30,10 29,0 35,10 300,10 320,6 1025,6"),
+  ]
+  expect_unsmoothed(runs, CommandResult { exit_code: 1, stdout: expected })
+}
