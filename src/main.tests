@@ -310,3 +310,34 @@ test "a spike doesn't hide a fall in temperature, or move its index" with scenar
   ]
   expect_unsmoothed(runs, CommandResult { exit_code: 1, stdout: expected })
 }
+
+// A reading that's off by this many µg, in a run of 10 mg. That's over 2% from any neighbor.
+type Error = Int where 300 < it.abs() <= 20_000
+
+// The slot's reading is off. Slots are three readings apart, so a good one is never between two.
+type Slot = Int where 0 <= it < 33
+
+test "a run with spikes anywhere has the tables of the run without those rows" (
+  errors: Map<Slot, Error>,
+) with scenarios {
+  var spiked = List<Text>(), clean = List<Text>()
+  for index in 0..100 {
+    // It loses 0.1 mg at each reading from 100 to 200 °C, and again from 300 to 350 °C.
+    mass = 10 - Amount(0.1) * ((index - 20).clamp(0, 20) + (index - 60).clamp(0, 10))
+    error = if index % 3 == 1 { errors.get(index / 3) else 0 } else { 0 }
+    spiked.push("{5 * index},{mass + Amount(0.001) * error}")
+    if error == 0 { clean.push("{5 * index},{mass}") }
+  }
+
+  with_tool(() => {
+    write_file("spiked/a.csv", run_of(spiked.join(" ")))
+    write_file("clean/a.csv", run_of(clean.join(" ")))
+    result = run_command("spiked")
+    expect final_tables_in(result) == final_tables_in(run_command("clean"))
+
+    left_out = ", {errors.size.with_noun("reading", "readings")} left out"
+    expect result.stdout.starts_with(
+      "a.csv: 2 steps{if errors.is_empty() { "" } else { left_out }}."
+    )
+  })
+}
