@@ -1,9 +1,6 @@
 # Notes
 
 ## Open questions
-- **Should bad readings be discarded?** None is. One on a plateau makes no step, but one inside a
-  step can split it in two. A bad first or last reading changes the total loss, and can remove every
-  step. The alternative is to drop a reading that's far from its neighbors, or to reject the run.
 - **Should a fall in temperature be reported ahead of a bad row?** A file with both is rejected for
   the row, even if the fall comes first, so the fall's index shows only once the row is mended.
 - **Which onsets are averaged together?** A material's first steps are, then its second steps, and
@@ -20,6 +17,8 @@
 4. A tally never counts half a curve. Its curves, steps and onsets change together.
 5. Every run is either counted once, under its own material, or listed as rejected with a reason.
 6. The final table is the same however the curves were shared among the tasks.
+7. Leaving a reading out never hides a fall in temperature, moves its index, or changes the total
+   loss.
 
 ## Other rules
 - A curve's total loss is its first mass less its last. The steps count only mass that lies between
@@ -42,7 +41,9 @@
   `--min-loss`. They always do up to a twentieth of it, or 0.05% of the mass if that's less. So on a
   clean, dense curve, raising `--min-loss` above 1 only drops the smaller steps.
 - Mass that's back within the window plus 20 °C of a drop's steepest point isn't counted as lost, so
-  a bad reading on a plateau makes no step.
+  a brief fault on a plateau makes no step, even if it isn't a spike.
+- Spikes are all found at once, by their neighbors in the file. So a good reading between two low
+  spikes is left out with them, and a reading that only stands out once they're gone stays in.
 - A temperature may be held. Mass lost during a hold is a step at that temperature, unless the hold
   starts or ends the run, when it's only in the total.
 - A step ends at its own plateaus, even sloping ones, and has the drift between its own ends. Loss

@@ -60,6 +60,16 @@ Each file in the folder is one run, in UTF-8. Hidden files and subfolders are sk
 Temperature is in °C, and mass is in any unit. Other columns, and other `#` lines above the
 headings, are ignored.
 
+## Bad readings
+
+A *spike* is a reading that's more than 2% of the starting mass above both its neighbors in the
+file, or more than 2% below both, with each neighbor at most 10 °C away. Spikes are left out when
+finding steps, and the run's line says so: `a.csv: 1 step, 2 readings left out. …`. A spike's
+temperature is still checked, and it keeps its index.
+
+A fault stays in if it's 2% or less, lasts for two readings or more, or has a neighbor that's
+further away. One of those inside a step can still split it.
+
 ## How steps are measured
 
 A step is a peak in the smoothed rate of loss that stands out from the curve's noise. Its onset and

@@ -23,6 +23,10 @@ spec fn never_cools(points: [Point]) -> Bool {
   every i in 1..points.size { points[i - 1].temperature <= points[i].temperature }
 }
 
+spec fn never_gains(points: [Point]) -> Bool {
+  every i in 1..points.size { points[i].mass <= points[i - 1].mass }
+}
+
 spec fn heats(points: [Point]) -> Bool {
   points.size >= 2 and points[0].temperature < points[points.size - 1].temperature
 }
@@ -62,4 +66,59 @@ pub fn Curve.total_loss(self) -> Amount {
   claim result == max(@points[0].mass - @points[@points.size - 1].mass, 0)
 
   max(@first().mass - @last().mass, 0)
+}
+
+// A reading is only judged against a neighbor that's this close, and may differ from it by this
+// share of the starting mass.
+const max_neighbor_degrees = 10
+const max_jump_percent = 2
+
+// Whether the reading at `index` is far heavier than the one at `other`, and close beside it.
+fn Curve.jumps_above(self, index: Size, other: Size) -> Bool {
+  require index < @points.size, other < @points.size
+  claim result
+    == ((@points[index].temperature - @points[other].temperature).abs() <= 10
+      and (@points[index].mass.units - @points[other].mass.units) * 50 > @points[0].mass.units)
+
+  (high, low) = (@points[index], @points[other])
+  (high.temperature - low.temperature).abs() <= max_neighbor_degrees
+    and i128((high.mass - low.mass).units) * 100 > i128(@first().mass.units) * max_jump_percent
+}
+
+fn Curve.is_spike(self, at: Size) -> Bool {
+  0 < at < @points.size - 1
+    and ((@jumps_above(at, at - 1) and @jumps_above(at, at + 1))
+      or (@jumps_above(at - 1, at) and @jumps_above(at + 1, at)))
+}
+
+// This takes a Curve and not just points, so a spike's temperature has already been checked. Each
+// reading is judged by its neighbors in the whole curve, even those that are spikes themselves.
+pub fn Curve.without_spikes(self) -> Curve {
+  claim result.points
+    == range_list(0, @points.size).filter(at => not @is_spike(at)).map(at => @points[at])
+
+  // The starting mass and the total loss stay as they were read.
+  claim result.first() == @first() and result.last() == @last()
+  claim result.total_loss() == @total_loss()
+
+  // However suddenly a sample loses mass, no reading is left out unless the mass also rises.
+  claim if never_gains(@points) { result.points == @points }
+
+  var kept = List<Point>()
+  for at, point in @points {
+    invariant kept == range_list(0, at).filter(i => not @is_spike(i)).map(i => @points[i])
+    invariant never_cools(kept)
+    invariant if at > 0 {
+      kept.size > 0
+        and kept[0] == @points[0]
+        and kept[kept.size - 1].temperature <= @points[at - 1].temperature
+    }
+
+    invariant if at == @points.size { kept[kept.size - 1] == @points[at - 1] }
+    invariant if never_gains(@points) { kept == @points[..at] }
+
+    if not @is_spike(at) { kept.push(point) }
+  }
+
+  Curve { points: kept }
 }

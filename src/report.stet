@@ -5,15 +5,24 @@ import ./curve { Amount, Degrees, Mass }
 import ./steps { Step }
 import ./tally { Tallies, Tally }
 
-pub data Measured { material: Text, starting_mass: Mass, total_loss: Amount, steps: List<Step> }
-  where starting_mass > 0 and total_loss >= 0
+pub data Measured {
+  material: Text,
+  starting_mass: Mass,
+  total_loss: Amount,
+  steps: List<Step>,
+  left_out: Size = 0,
+} where starting_mass > 0 and total_loss >= 0
 
 pub type Outcome = measured(Measured) | rejected(reason: Text)
 
 // Returns the line for a curve that has just been added to `tally`.
 pub fn counted_line(file: Str, measured: Measured, tally: Tally) -> Text {
-  var line =
-    "{file}: {measured.steps.size.with_noun("step", "steps")}. {measured.material} so far: "
+  var line = "{file}: {measured.steps.size.with_noun("step", "steps")}"
+  if measured.left_out > 0 {
+    line += ", {measured.left_out.with_noun("reading", "readings")} left out"
+  }
+
+  line += ". {measured.material} so far: "
   line += "{tally.curves.with_noun("curve", "curves")}, {tally.steps.with_noun("step", "steps")}"
   if tally.steps > 0 {
     line += ", average onsets {tally.onsets.map(onsets => tenths(onsets.average())).join(", ")} °C"

@@ -7,7 +7,8 @@ import csv
 import unicode
 import ./curve { Amount, Curve, Degrees, Mass, Point, Temperature }
 
-pub data Run { material: Text, curve: Curve }
+// `curve` has the run's readings, apart from the `left_out` that were spikes.
+pub data Run { material: Text, curve: Curve, left_out: Size }
 
 // Lines count from 1, and the index of a point from 0.
 pub type Problem =
@@ -52,7 +53,8 @@ pub fn parse(text: Str) -> Run {
     }
   }
 
-  Run { material, curve: measured }
+  kept = measured.without_spikes()
+  Run { material, curve: kept, left_out: measured.points.size - kept.points.size }
 }
 
 // Returns the comments and blank lines at the top of the text, and all that follows them.

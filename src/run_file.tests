@@ -117,5 +117,6 @@ test "a cell that isn't a number in range is rejected with its line" {
 
 test "any curve that's written out reads back the same" (written: Curve) {
   rows = written.points.map(point => "{point.temperature},{point.mass}\n").join("")
-  expect parse(with_rows(rows)).curve.points == written.points
+  expect read_rows("temperature,mass\n{rows}", 0).points == written.points
+  expect parse(with_rows(rows)).curve == written.without_spikes()
 }

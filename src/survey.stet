@@ -100,6 +100,7 @@ fn measure(path: Path, settings: Settings) -> Outcome {
         and measured.starting_mass == parsed.curve.points[0].mass
         and measured.total_loss == parsed.curve.total_loss()
         and measured.steps == steps.find(parsed.curve, settings)
+        and measured.left_out == parsed.left_out
     }
   }
 
@@ -115,6 +116,7 @@ fn measure(path: Path, settings: Settings) -> Outcome {
     starting_mass: parsed.curve.first().mass,
     total_loss: parsed.curve.total_loss(),
     steps: steps.find(parsed.curve, settings),
+    left_out: parsed.left_out,
   })
 }
 
