@@ -341,3 +341,37 @@ test "a run with spikes anywhere has the tables of the run without those rows" (
     )
   })
 }
+
+test "a run with a bad first or last reading is rejected, once its spikes are left out"
+    with scenarios {
+  expected = """
+    a.csv: rejected: the last reading is too heavy (line 7)
+    b.csv: rejected: the first reading is too light (line 3)
+    c.csv: 1 step. M so far: 1 curve, 1 step, average onsets 300.0 °C
+    d.csv: 1 step, 2 readings left out. M so far: 2 curves, 2 steps, average onsets 300.0 °C
+
+    Steps
+    File   Material   Step  Onset °C  End °C  Mass lost  % lost
+    c.csv  M             1     300.0   320.0      3.800   38.00
+    c.csv  M         total                        3.800   38.00
+    d.csv  M             1     300.0   320.0      4.000   40.00
+    d.csv  M         total                        4.000   40.00
+
+    Materials
+    Material  Curves  Steps  Average onsets °C (curves in each)
+    M              2      2  300.0 (2)
+
+    Rejected
+    File   Reason
+    a.csv  the last reading is too heavy (line 7)
+    b.csv  the first reading is too light (line 3)
+
+    """
+  runs: List<Text> = [
+    run_of("25,10 300,10 320,6 1020,6 1025,10"),
+    run_of("25,9 35,10 300,10 320,6 1020,6 1025,10"),
+    run_of("25,10 300,10 320,6 1020,6 1025,6.2"),
+    run_of("25,10 30,15 35,10 300,10 320,6 1015,6 1020,0 1025,6"),
+  ]
+  expect_unsmoothed(runs, CommandResult { exit_code: 1, stdout: expected })
+}
