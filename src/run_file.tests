@@ -80,6 +80,29 @@ test "a bad row is reported ahead of an earlier fall in temperature" {
   expect parse(with_rows("25,10\n20,9\n30,x\n")) fails :bad_mass(5)
 }
 
+// This is in hundredths of a mg.
+type EndMass = Int where 1 <= it <= 1200
+type Gap = Int where 0 <= it <= 12
+
+test "a run is only counted if neither end reading hides more than 2% of its loss" (
+  first: (EndMass, Gap),
+  last: (EndMass, Gap),
+) {
+  rows = "{50 - first.1},{Amount(0.01) * first.0}\n50,10\n300,10\n"
+    + "320,6\n900,6\n{900 + last.1},{Amount(0.01) * last.0}\n"
+
+  // A reading that's over 10 °C from the next can't be told from a real gain.
+  expected = if first.1 <= 10 and 50 * (1000 - first.0) > first.0 {
+    "the first reading is too light (line 3)"
+  } else if last.1 <= 10 and 50 * (last.0 - 600) > first.0 {
+    "the last reading is too heavy (line 8)"
+  } else {
+    "accepted"
+  }
+
+  expect why_rejected(with_rows(rows)) == expected
+}
+
 test "a float's rounding isn't taken for a fall in temperature" {
   run = parse(with_rows("25.3,10\n25.299999999999997,10\n25.300000000000004,10\n25.3,10\n30,9\n"))
   expect run.curve.points.map(point => point.temperature) == [25.3, 25.3, 25.3, 25.3, 30]
