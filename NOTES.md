@@ -59,6 +59,8 @@
 - A run is also rejected if it can't be read, has no material or two, lacks or repeats the
   temperature or mass column, has a bad row, never heats up, or starts with no mass. A bad row is
   reported ahead of a fall in temperature.
+- A bad first or last reading is reported only if there's no other reason, and the first before the
+  last. Its 2% is of the first reading as it stands, even if that's the bad one.
 - A link is followed only if it stays inside the folder.
 - Numbers are read to nine decimal places, so a smaller fall in temperature isn't seen. Temperatures
   go from -273.15 to a million, and masses from minus a billion to a billion.

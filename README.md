@@ -70,6 +70,11 @@ temperature is still checked, and it keeps its index.
 A fault stays in if it's 2% or less, lasts for two readings or more, or has a neighbor that's
 further away. One of those inside a step can still split it.
 
+Once spikes are left out, a run is rejected if its first reading is more than 2% lighter than the
+next, or its last is more than 2% heavier than the one before, where the two are at most 10 °C
+apart. A first reading that's too heavy, or a last that's too light, can't be told from a real loss,
+and goes into the total.
+
 ## How steps are measured
 
 A step is a peak in the smoothed rate of loss that stands out from the curve's noise. Its onset and

@@ -91,6 +91,11 @@ fn Curve.is_spike(self, at: Size) -> Bool {
       or (@jumps_above(at - 1, at) and @jumps_above(at + 1, at)))
 }
 
+// Either of these would shrink the total loss, and with it the steps.
+pub fn Curve.starts_too_light(self) -> Bool { @jumps_above(1, 0) }
+
+pub fn Curve.ends_too_heavy(self) -> Bool { @jumps_above(@points.size - 1, @points.size - 2) }
+
 // This takes a Curve and not just points, so a spike's temperature has already been checked. Each
 // reading is judged by its neighbors in the whole curve, even those that are spikes themselves.
 pub fn Curve.without_spikes(self) -> Curve {

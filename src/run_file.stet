@@ -22,6 +22,8 @@ pub type Problem =
   | cools(index: Int, line: Int)
   | never_heats
   | no_starting_mass
+  | first_too_light(line: Int)
+  | last_too_heavy(line: Int)
 
 pub fn Problem.message(self) -> Text {
   match self {
@@ -35,6 +37,8 @@ pub fn Problem.message(self) -> Text {
     :cools(index, line) => "temperature decreases at index {index} (line {line})"
     :never_heats => "the temperature never rises"
     :no_starting_mass => "the first mass isn't above zero"
+    :first_too_light(line) => "the first reading is too light (line {line})"
+    :last_too_heavy(line) => "the last reading is too heavy (line {line})"
   }
 }
 
@@ -54,6 +58,8 @@ pub fn parse(text: Str) -> Run {
   }
 
   kept = measured.without_spikes()
+  if kept.starts_too_light() { fail Problem.first_too_light(rows.lines[0]) }
+  if kept.ends_too_heavy() { fail Problem.last_too_heavy(rows.lines[rows.lines.size - 1]) }
   Run { material, curve: kept, left_out: measured.points.size - kept.points.size }
 }
 

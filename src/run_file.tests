@@ -80,6 +80,19 @@ test "a bad row is reported ahead of an earlier fall in temperature" {
   expect parse(with_rows("25,10\n20,9\n30,x\n")) fails :bad_mass(5)
 }
 
+test "an end reading is judged against the nearest one that isn't a spike" {
+  expect parse(with_rows("25,9\n30,0\n35,10\n900,6\n")) fails :first_too_light(3)
+  expect parse(with_rows("25,10\n890,6\n895,20\n\n900,7\n")) fails :last_too_heavy(7)
+  expect parse(with_rows("25,9\n30,0\n36,10\n900,6\n")).left_out == 1
+}
+
+test "every other reason comes before a bad end reading" {
+  expect parse(with_rows("25,5\n30,10\n29,10\n")) fails :cools(2, 5)
+  expect parse(with_rows("25,5\n30,10\n35,x\n")) fails :bad_mass(5)
+  expect parse(with_rows("25,5\n25,10\n")) fails :never_heats
+  expect parse(with_rows("25,0\n30,10\n")) fails :no_starting_mass
+}
+
 // This is in hundredths of a mg.
 type EndMass = Int where 1 <= it <= 1200
 type Gap = Int where 0 <= it <= 12
@@ -141,5 +154,13 @@ test "a cell that isn't a number in range is rejected with its line" {
 test "any curve that's written out reads back the same" (written: Curve) {
   rows = written.points.map(point => "{point.temperature},{point.mass}\n").join("")
   expect read_rows("temperature,mass\n{rows}", 0).points == written.points
-  expect parse(with_rows(rows)).curve == written.without_spikes()
+
+  kept = written.without_spikes()
+  if kept.starts_too_light() {
+    expect parse(with_rows(rows)) fails :first_too_light(3)
+  } else if kept.ends_too_heavy() {
+    expect parse(with_rows(rows)) fails :last_too_heavy(_)
+  } else {
+    expect parse(with_rows(rows)).curve == kept
+  }
 }
