@@ -375,3 +375,42 @@ test "a run with a bad first or last reading is rejected, once its spikes are le
   ]
   expect_unsmoothed(runs, CommandResult { exit_code: 1, stdout: expected })
 }
+
+test "a run that a spreadsheet saved is tallied with its material" with scenarios {
+  expected = """
+    a.csv: 1 step. Gypsum so far: 1 curve, 1 step, average onsets 300.0 °C
+    b.csv: 1 step. Gypsum so far: 2 curves, 2 steps, average onsets 300.0 °C
+    c.csv: 1 step. Nylon 6,6 so far: 1 curve, 1 step, average onsets 300.0 °C
+    d.csv: 1 step. Nylon 6,6 so far: 2 curves, 2 steps, average onsets 300.0 °C
+    e.csv: rejected: no "# material: NAME" line above the data
+
+    Steps
+    File   Material    Step  Onset °C  End °C  Mass lost  % lost
+    a.csv  Gypsum         1     300.0   320.0      4.000   40.00
+    a.csv  Gypsum     total                        4.000   40.00
+    b.csv  Gypsum         1     300.0   320.0      4.000   40.00
+    b.csv  Gypsum     total                        4.000   40.00
+    c.csv  Nylon 6,6      1     300.0   320.0      4.000   40.00
+    c.csv  Nylon 6,6  total                        4.000   40.00
+    d.csv  Nylon 6,6      1     300.0   320.0      4.000   40.00
+    d.csv  Nylon 6,6  total                        4.000   40.00
+
+    Materials
+    Material   Curves  Steps  Average onsets °C (curves in each)
+    Gypsum          2      2  300.0 (2)
+    Nylon 6,6       2      2  300.0 (2)
+
+    Rejected
+    File   Reason
+    e.csv  no "# material: NAME" line above the data
+
+    """
+  runs: List<Text> = [
+    "# material: Gypsum\ntemperature,mass\n25,10\n300,10\n320,6\n1025,6\n",
+    "# material: Gypsum ,,\r\n,,\r\ntemperature,mass,time\r\n25,10,0\r\n300,10,27\r\n,,\r\n320,6,29\r\n1025,6,100\r\n,,\r\n",
+    "\"# pan: alumina, open\",\n\"# material: Nylon 6,6\",\ntemperature,mass\n25,10\n300,10\n320,6\n1025,6\n",
+    "# material: Nylon 6,6,\ntemperature,mass\n25,10\n300,10\n320,6\n1025,6\n",
+    "# material:,\ntemperature,mass\n25,10\n300,10\n320,6\n1025,6\n",
+  ]
+  expect_unsmoothed(runs, CommandResult { exit_code: 1, stdout: expected })
+}
