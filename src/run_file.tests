@@ -164,3 +164,61 @@ test "any curve that's written out reads back the same" (written: Curve) {
     expect parse(with_rows(rows)).curve == kept
   }
 }
+
+table Remark | text: Str {
+  blank      | ""
+  spaces     | "  "
+  plain      | "# operator: Ann"
+  commas     | "# pan: alumina, open,"
+  quotes     | "# tube: 2\" wide, \"new\""
+  twice      | "# Material: Kaolin"
+}
+
+table Name | text: Str {
+  plain    | "Gypsum"
+  commas   | "Nylon 6,6"
+  quotes   | "2\" PVC, \"gray\""
+  spaced   | "Co  II "
+  missing  | ""
+}
+
+table Row | text: Str {
+  blank   | ""
+  cold    | "25,10"
+  warm    | "30,7"
+  hot     | "35,10"
+  bad     | "40,x"
+  half    | ",9"
+}
+
+// A spreadsheet pads every line to the same number of cells, and may quote a comment.
+data Spreadsheet { padding: Padding, quotes_comments: Bool, is_windows: Bool }
+type Padding = Int where 0 <= it <= 3
+
+fn Spreadsheet.save(self, lines: [Text]) -> Text {
+  saved = lines.map(line => {
+    is_quoted = @quotes_comments and line.starts_with("#")
+    cells = if is_quoted { "\"{line.replace("\"", "\"\"")}\"" } else { line }
+    is_one_cell = line.is_blank() or line.starts_with("#")
+    cells + ",".repeat(@padding + if is_one_cell { 1 } else { 0 })
+  })
+
+  if @is_windows { "\u{feff}{saved.join("\r\n")}\r\n" } else { saved.join("\n") }
+}
+
+test "a run gives the same answers once a spreadsheet has saved it" (
+  remarks: (List<Remark>, List<Remark>),
+  name: Name,
+  rows: List<Row>,
+  spreadsheet: Spreadsheet,
+) {
+  var lines: List<Text> = remarks.0.map(remark => "{remark.text}") + ["# material: {name.text}"]
+  lines += remarks.1.map(remark => "{remark.text}") + ["temperature,mass", "20,10"]
+  lines += rows.map(row => "{row.text}") + ["900,6"]
+
+  (original, saved) = (lines.join("\n"), spreadsheet.save(lines))
+  expect why_rejected(saved) == why_rejected(original)
+  if why_rejected(original) == "accepted" {
+    expect parse(saved) == parse(original) and parse(saved).material == name.text.trim()
+  }
+}
