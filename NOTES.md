@@ -6,9 +6,9 @@
 - **Which onsets are averaged together?** A material's first steps are, then its second steps, and
   so on. If one curve has an extra early step, such as moisture, its later steps are averaged with
   the wrong ones. The table shows how many curves went into each average, so that this can be seen.
-- **What does a run's file look like?** The spec doesn't say, so README.md defines a format. A
-  spreadsheet that saves `# material: Gypsum,` makes a material named "Gypsum,", with its own tally.
-  So does an accent that's encoded another way. The alternative is to tidy names before matching.
+- **Should a quoted comment take in the cells after it?** It doesn't, as the ticket says. But a
+  spreadsheet that splits `# material: Nylon 6,6` at its comma, and then quotes every text cell,
+  saves `"# material: Nylon 6",6`. That names Nylon 6, against rule 8.
 
 ## Rules that must always hold
 1. The steps of a curve are listed in order of temperature, and never overlap.
@@ -19,6 +19,8 @@
 6. The final table is the same however the curves were shared among the tasks.
 7. Leaving a reading out never hides a fall in temperature, moves its index, or changes the total
    loss.
+8. A run saved again by a spreadsheet, with padding commas and quoted comments, gives the same
+   answers.
 
 ## Other rules
 - A curve's total loss is its first mass less its last. The steps count only mass that lies between
@@ -64,6 +66,10 @@
 - A link is followed only if it stays inside the folder.
 - Numbers are read to nine decimal places, so a smaller fall in temperature isn't seen. Temperatures
   go from -273.15 to a million, and masses from minus a billion to a billion.
-- Material names have to match exactly, apart from spaces around them, since Co isn't CO.
+- Material names have to match exactly, apart from spaces around them and commas at their end. So Co
+  isn't CO, and an accent that's encoded another way makes another material.
+- Above the headings, a line of commas and spaces is blank. Among the rows, it can have no spaces.
+- A row needs as many cells as the headings, padding included. A spreadsheet evens out a row that was
+  too short or too long, which is then judged by its temperature and mass alone.
 - Printed losses are rounded down, so that they too never add up to more than the printed total.
 - A folder with no runs is an error, with exit code 2.

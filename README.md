@@ -60,6 +60,11 @@ Each file in the folder is one run, in UTF-8. Hidden files and subfolders are sk
 Temperature is in °C, and mass is in any unit. Other columns, and other `#` lines above the
 headings, are ignored.
 
+A spreadsheet may save the file again. Commas and spaces are dropped from the end of the material's
+name, and a line of only commas is a blank line, anywhere. Above the headings, a quoted first cell
+that begins with `#` is a comment, read as that cell's text, so `"# material: Nylon 6,6",` names
+Nylon 6,6. Otherwise names have to match exactly.
+
 ## Bad readings
 
 A *spike* is a reading that's more than 2% of the starting mass above both its neighbors in the

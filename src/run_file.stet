@@ -63,31 +63,53 @@ pub fn parse(text: Str) -> Run {
   Run { material, curve: kept, left_out: measured.points.size - kept.points.size }
 }
 
-// Returns the comments and blank lines at the top of the text, and all that follows them.
-fn split_comments(text: Str) -> (List<Str>, Str) {
-  var comments = List<Str>(), rest = text
+// Returns the comments and blank lines at the top of the text, one for each line, and all that
+// follows them.
+fn split_comments(text: Str) -> (List<Text>, Str) {
+  var comments = List<Text>(), rest = text
   while not rest.is_empty() {
-    (line, after) = rest.cut('\n')
-    if not (line.starts_with("#") or line.is_blank()) { break }
-    comments.push(line)
-    rest = after else ""
+    (comment, line_count) = next_comment(rest) else break
+    comments.push(comment)
+    comments.grow_by(line_count - 1, "")
+    for _ in 0..line_count { rest = rest.cut('\n').1 else "" }
   }
 
   (comments, rest)
 }
 
+// Returns the comment or blank line that starts the text, and how many lines it takes. A
+// spreadsheet pads a line with commas, and quotes a cell that has a comma, a quote or a line break
+// in it.
+fn next_comment(text: Str) -> (Text, Size)? {
+  line = text.cut('\n').0
+  if line.starts_with("#") or line.split(',').all(cell => cell.is_blank()) { return (line, 1) }
+  if not line.starts_with("\"#") { return none }
+
+  // A row that isn't valid is left to be read as the headings.
+  var reader = csv.reader(text, ',')
+  _ = reader.next() catch _ { return none }
+  (reader.row[0], 1 + reader.row.sum(cell => cell.count("\n")))
+}
+
 // The name keeps its case, since Co and CO are different materials.
-fn find_material(comments: [Str]) -> Text {
+fn find_material(comments: [Text]) -> Text {
   var material: Str? = none
   for index, comment in comments {
     (key, some(value)) = comment.trim_prefix("#").cut(':') else continue
     if not key.trim().equals_no_case_ascii("material") { continue }
     if material is not none { fail Problem.second_material(index + 1) }
-    material = unicode.trim(value)
+    material = trim_name(value)
   }
 
   if material is some(name) and not name.is_empty() { return name }
   fail Problem.no_material
+}
+
+// Drops the spaces around a name, and the commas that a spreadsheet adds to its end.
+fn trim_name(value: Str) -> Str {
+  var name = unicode.trim(value)
+  while name.strip_suffix(",") is some(shorter) { name = unicode.trim(shorter) }
+  name
 }
 
 // The points of a run, and the line of the file that each came from.
@@ -100,8 +122,11 @@ fn read_rows(table_text: Str, lines_above: Size) -> Rows {
   temperature_column = find_column(headings, "temperature")
   mass_column = find_column(headings, "mass")
 
-  var rows = Rows {}
-  while reader.next() {
+  var rows = Rows {}, is_missing = List<Bool>()
+  while reader.next_with_nulls(edit is_missing) {
+    // A line of only commas is a blank line.
+    if not is_missing.has(false) { continue }
+
     line = lines_above + reader.line
     if reader.row.size != headings.size { fail Problem.bad_csv(line, :wrong_cell_count) }
 

@@ -222,3 +222,31 @@ test "a run gives the same answers once a spreadsheet has saved it" (
     expect parse(saved) == parse(original) and parse(saved).material == name.text.trim()
   }
 }
+
+fn material_in(comments: Str) -> Text {
+  parse("{comments}\ntemperature,mass\n25,10\n30,9").material
+}
+
+test material_in {
+  "# material: Gypsum , ,\u{a0},"          => "Gypsum"
+  "# material: ,Nylon 6, 6"                => ",Nylon 6, 6"
+  "# material: \"Gypsum\","                => "\"Gypsum\""
+  "\"# material: Gypsum, \""               => "Gypsum"
+  "\"# material: Gypsum\",batch 7"         => "Gypsum"
+  "\"# see\",# material: A\n# material: B" => "B"
+}
+
+test "a fault's line counts each line of a quoted comment that has several" {
+  comments = "\"# material: A\",\"x\ny\"\n\"# note:\n# material: B\",\n"
+  expect parse("{comments}temperature,mass\n25,10\n24,9\n") fails :cools(1, 7)
+  expect parse("{comments}# material: C\n") fails :second_material(5)
+}
+
+test "a broken quoted comment is rejected with its line" {
+  expect parse("# material: A\n\"# note\ntemperature,mass\n") fails :bad_csv(2, :unclosed_quote)
+}
+
+test "among the rows, any number of commas is a blank line, but nothing else is" {
+  expect parse(with_rows("25,10\n{each(",", ",,,,")}\n30,9\n")).curve.points.size == 2
+  expect parse(with_rows("25,10\n{each(" ,", "\"\",", "\"# note\",")}\n")) fails :bad_temperature(4)
+}
