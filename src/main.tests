@@ -414,3 +414,31 @@ test "a run that a spreadsheet saved is tallied with its material" with scenario
   ]
   expect_unsmoothed(runs, CommandResult { exit_code: 1, stdout: expected })
 }
+
+test "of a fall in temperature and a bad row, the first in the file is reported" with scenarios {
+  expected = """
+    a.csv: rejected: temperature decreases at index 2 (line 5)
+    b.csv: rejected: line 4: the mass isn't a number from -1e9 to 1e9
+    c.csv: rejected: line 5: the mass isn't a number from -1e9 to 1e9
+    d.csv: rejected: temperature decreases at index 2 (line 6)
+
+    Steps: none
+
+    Materials: none
+
+    Rejected
+    File   Reason
+    a.csv  temperature decreases at index 2 (line 5)
+    b.csv  line 4: the mass isn't a number from -1e9 to 1e9
+    c.csv  line 5: the mass isn't a number from -1e9 to 1e9
+    d.csv  temperature decreases at index 2 (line 6)
+
+    """
+  runs: List<Text> = [
+    run_of("25,10 300,10 290,9 280"),
+    run_of("25,10 300,x 310,9 290,9"),
+    run_of("25,10 300,10 290,x"),
+    run_of("25,10 , 300,10 290,9 310,x"),
+  ]
+  expect_unsmoothed(runs, CommandResult { exit_code: 1, stdout: expected })
+}
