@@ -76,6 +76,37 @@ test "the first fault is found wherever it is in a long run" (before: u8, after:
     == "temperature decreases at index {rising.size} (line {rising.size + 3})"
 }
 
+// What follows a row's temperature, and what's then wrong with the row.
+table Ending | text: Str | why: Str {
+  good       | ",10"     | ""
+  bad_mass   | ",x"      | "the mass isn't a number from -1e9 to 1e9"
+  bad_number | "x,10"    | "the temperature isn't a number from -273.15 to 1e6"
+  cut_off    | ""        | "a row has a different number of cells than the header"
+  bad_quote  | ",\"1\"0" | "there's text after a cell's closing quote"
+}
+
+type Rise = Int where -1 <= it <= 8
+
+test "the first faulty row is the one that's reported, whatever comes after it" (
+  rows: List<(Rise, Ending?)>,
+) {
+  var text = with_rows("1000,10\n"), temperature = 1000, first_fault: Text? = none
+  for before, (rise, drawn) in rows {
+    (index, line, ending) = (before + 1, before + 4, drawn else Ending.good)
+    temperature += rise
+    text += "{temperature}{ending.text}\n"
+    if first_fault is not none { continue }
+
+    if ending is not :good {
+      first_fault = "line {line}: {ending.why}"
+    } else if rise < 0 {
+      first_fault = "temperature decreases at index {index} (line {line})"
+    }
+  }
+
+  expect why_rejected(text + "1000000,10\n") == (first_fault else "accepted")
+}
+
 test "a bad row is reported ahead of an earlier fall in temperature" {
   expect parse(with_rows("25,10\n20,9\n30,x\n")) fails :bad_mass(5)
 }
