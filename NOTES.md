@@ -1,8 +1,6 @@
 # Notes
 
 ## Open questions
-- **Should a fall in temperature be reported ahead of a bad row?** A file with both is rejected for
-  the row, even if the fall comes first, so the fall's index shows only once the row is mended.
 - **Which onsets are averaged together?** A material's first steps are, then its second steps, and
   so on. If one curve has an extra early step, such as moisture, its later steps are averaged with
   the wrong ones. The table shows how many curves went into each average, so that this can be seen.
@@ -13,7 +11,8 @@
 ## Rules that must always hold
 1. The steps of a curve are listed in order of temperature, and never overlap.
 2. The steps of a curve never lose more between them than the curve lost in all.
-3. A curve whose temperature ever falls is rejected, and I'm told the first point where it does.
+3. A curve whose temperature ever falls is rejected, and I'm told the first point where it does,
+   unless a bad row comes first.
 4. A tally never counts half a curve. Its curves, steps and onsets change together.
 5. Every run is either counted once, under its own material, or listed as rejected with a reason.
 6. The final table is the same however the curves were shared among the tasks.
@@ -59,8 +58,8 @@
   wider than two thirds of the run's range.
 - A curve with no steps still counts in its tally. A rejected run counts in none.
 - A run is also rejected if it can't be read, has no material or two, lacks or repeats the
-  temperature or mass column, has a bad row, never heats up, or starts with no mass. A bad row is
-  reported ahead of a fall in temperature.
+  temperature or mass column, has a bad row, never heats up, or starts with no mass. Of a bad row and a
+  fall in temperature, the first in the file is reported. A row that's both is a bad row.
 - A bad first or last reading is reported only if there's no other reason, and the first before the
   last. Its 2% is of the first reading as it stands, even if that's the bad one.
 - A link is followed only if it stays inside the folder.

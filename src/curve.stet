@@ -19,7 +19,7 @@ pub type Curve { pub readonly points: List<Point> }
   claim heats(@points)
   claim @points[0].mass > 0
 
-spec fn never_cools(points: [Point]) -> Bool {
+pub spec fn never_cools(points: [Point]) -> Bool {
   every i in 1..points.size { points[i - 1].temperature <= points[i].temperature }
 }
 
@@ -31,7 +31,7 @@ spec fn heats(points: [Point]) -> Bool {
   points.size >= 2 and points[0].temperature < points[points.size - 1].temperature
 }
 
-spec fn first_cools_at(points: [Point], index: Int) -> Bool {
+pub spec fn first_cools_at(points: [Point], index: Int) -> Bool {
   1 <= index < points.size
     and points[index].temperature < points[index - 1].temperature
     and never_cools(points[..index])

@@ -45,18 +45,8 @@ pub fn Problem.message(self) -> Text {
 pub fn parse(text: Str) -> Run {
   (comments, table_text) = split_comments(text.trim_prefix("\u{feff}"))
   material = find_material(comments)
-  rows = read_rows(table_text, comments.size) catch csv.ParseError { line, kind } {
-    fail Problem.bad_csv(comments.size + line, kind)
-  }
-
-  measured = Curve(rows.points) catch fault {
-    fail match fault {
-      :cools(index) => Problem.cools(index, rows.lines[index])
-      :never_heats => Problem.never_heats
-      :no_starting_mass => Problem.no_starting_mass
-    }
-  }
-
+  rows = read_table(table_text, comments.size)
+  measured = check_rows(rows)
   kept = measured.without_spikes()
   if kept.starts_too_light() { fail Problem.first_too_light(rows.lines[0]) }
   if kept.ends_too_heavy() { fail Problem.last_too_heavy(rows.lines[rows.lines.size - 1]) }
@@ -112,17 +102,53 @@ fn trim_name(value: Str) -> Str {
   name
 }
 
-// The points of a run, and the line of the file that each came from.
-type Rows { points: List<Point> = [], lines: List<Int> = [] }
+// The points of a run, and the line of the file that each came from. If the table has a `problem`,
+// they're those above it.
+type Rows { points: List<Point> = [], lines: List<Int> = [], problem: Problem? = none }
 
-fn read_rows(table_text: Str, lines_above: Size) -> Rows {
+// A fall in temperature comes before the table's problem in the file, so it's reported first.
+fn check_rows(rows: Rows) -> Curve {
+  claim if not curve.never_cools(rows.points) {
+    fails Problem.cools(index, line)
+      and curve.first_cools_at(rows.points, index)
+      and line == rows.lines[index]
+  }
+
+  // The rows above a bad one are never taken for the whole run.
+  claim if succeeds { rows.problem is none and result.points == rows.points }
+
+  measured = Curve(rows.points) catch fault {
+    fail match fault {
+      :cools(index) => Problem.cools(index, rows.lines[index])
+      :never_heats => rows.problem else Problem.never_heats
+      :no_starting_mass => rows.problem else Problem.no_starting_mass
+    }
+  }
+
+  if rows.problem is some(problem) { fail problem }
+  measured
+}
+
+fn read_table(table_text: Str, lines_above: Size) -> Rows {
+  var rows = Rows {}
+  read_rows(table_text, lines_above, edit rows) catch e {
+    rows.problem = match e {
+      csv.ParseError(invalid) => Problem.bad_csv(lines_above + invalid.line, invalid.kind)
+      Problem(problem) => problem
+    }
+  }
+
+  rows
+}
+
+fn read_rows(table_text: Str, lines_above: Size, edit rows: Rows) {
   // csv.named_reader would refuse two columns with one name, even those that aren't used.
   var reader = csv.reader(table_text, ',')
   headings = if reader.next() { reader.row.map(name => name.trim().lower_ascii()) } else { [] }
   temperature_column = find_column(headings, "temperature")
   mass_column = find_column(headings, "mass")
 
-  var rows = Rows {}, is_missing = List<Bool>()
+  var is_missing = List<Bool>()
   while reader.next_with_nulls(edit is_missing) {
     // A line of only commas is a blank line.
     if not is_missing.has(false) { continue }
@@ -136,8 +162,6 @@ fn read_rows(table_text: Str, lines_above: Size) -> Rows {
     rows.points.push(Point { temperature, mass })
     rows.lines.push(line)
   }
-
-  rows
 }
 
 fn find_column(headings: [Text], name: Str) -> Size {

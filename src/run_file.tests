@@ -107,8 +107,12 @@ test "the first faulty row is the one that's reported, whatever comes after it" 
   expect why_rejected(text + "1000000,10\n") == (first_fault else "accepted")
 }
 
-test "a bad row is reported ahead of an earlier fall in temperature" {
-  expect parse(with_rows("25,10\n20,9\n30,x\n")) fails :bad_mass(5)
+test "a fall in temperature is reported ahead of a later bad row" {
+  expect parse(with_rows("25,10\n20,9\n30,x\n")) fails :cools(1, 4)
+}
+
+test "a bad row is reported ahead of what's wrong with the rows above it as a whole" {
+  expect parse(with_rows("{each("25,10\n25,10", "25,0\n30,0")}\n40,x\n")) fails :bad_mass(5)
 }
 
 test "an end reading is judged against the nearest one that isn't a spike" {
@@ -184,7 +188,7 @@ test "a cell that isn't a number in range is rejected with its line" {
 
 test "any curve that's written out reads back the same" (written: Curve) {
   rows = written.points.map(point => "{point.temperature},{point.mass}\n").join("")
-  expect read_rows("temperature,mass\n{rows}", 0).points == written.points
+  expect read_table("temperature,mass\n{rows}", 0).points == written.points
 
   kept = written.without_spikes()
   if kept.starts_too_light() {
