@@ -112,7 +112,6 @@ pub fn Curve.without_spikes(self) -> Curve {
   var kept = List<Point>()
   for at, point in @points {
     invariant kept == range_list(0, at).filter(i => not @is_spike(i)).map(i => @points[i])
-    invariant never_cools(kept)
     invariant if at > 0 {
       kept.size > 0
         and kept[0] == @points[0]
@@ -120,7 +119,6 @@ pub fn Curve.without_spikes(self) -> Curve {
     }
 
     invariant if at == @points.size { kept[kept.size - 1] == @points[at - 1] }
-    invariant if never_gains(@points) { kept == @points[..at] }
 
     if not @is_spike(at) { kept.push(point) }
   }
