@@ -58,8 +58,8 @@
   wider than two thirds of the run's range.
 - A curve with no steps still counts in its tally. A rejected run counts in none.
 - A run is also rejected if it can't be read, has no material or two, lacks or repeats the
-  temperature or mass column, has a bad row, never heats up, or starts with no mass. Of a bad row and a
-  fall in temperature, the first in the file is reported. A row that's both is a bad row.
+  temperature or mass column, has a bad row, never heats up, or starts with no mass. Of a bad row and
+  a fall in temperature, the first in the file is reported. A row that's both is a bad row.
 - A bad first or last reading is reported only if there's no other reason, and the first before the
   last. Its 2% is of the first reading as it stands, even if that's the bad one.
 - A link is followed only if it stays inside the folder.
@@ -68,7 +68,7 @@
 - Material names have to match exactly, apart from spaces around them and commas at their end. So Co
   isn't CO, and an accent that's encoded another way makes another material.
 - Above the headings, a line of commas and spaces is blank. Among the rows, it can have no spaces.
-- A row needs as many cells as the headings, padding included. A spreadsheet evens out a row that was
-  too short or too long, which is then judged by its temperature and mass alone.
+- A row needs as many cells as the headings, padding included. A spreadsheet evens out a row that
+  was too short or too long, which is then judged by its temperature and mass alone.
 - Printed losses are rounded down, so that they too never add up to more than the printed total.
 - A folder with no runs is an error, with exit code 2.

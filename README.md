@@ -88,11 +88,12 @@ step, and the mass after it. Its loss is the difference between those two masses
 is its first mass less its last, so it also has any drift, and any loss that made no peak. If the
 curve also gains mass, a step's loss is cut to what fits in that total.
 
-A step ends at its own plateaus, even sloping ones, and a slow loss beyond them is only in the total.
-The rule is that a tail dies away, and a plateau doesn't. It's judged by the step's *span*, which is
-its width at half its fastest rate, or 60 °C if that's more. A loss beside a step is a plateau from
-where it's down to a fifth of that fastest rate, and stops halving with each span. It has to keep
-that up for three spans, or for one if it runs into the next step or the end of the run.
+A step ends at its own plateaus, even sloping ones, and a slow loss beyond them is only in the
+total. The rule is that a tail dies away, and a plateau doesn't. It's judged by the step's *span*,
+which is its width at half its fastest rate, or 60 °C if that's more. A loss beside a step is a
+plateau from where it's down to a fifth of the step's fastest rate over 20 °C, and stops halving
+with each span. It has to keep that up for three spans, or for one if it runs into the next step or
+the end of the run.
 
 So a slow loss stays in the step if it's faster than that, shorter, or fades sooner. So does one
 that's small enough to be noise, which by default is at most 0.25% on each side. And a real tail is
@@ -111,9 +112,14 @@ Proved, for every input:
   the run's range. Each loses at least `--min-loss` of the starting mass, and together they lose no
   more than the curve's total loss. Finding no steps would keep those rules too, so that the real
   ones are found is only tested.
-- **Cooling.** Points whose temperature ever decreases are rejected with the index of the first
-  fault. Points that heat up without cooling, and start with some mass, are always accepted. Reading
-  the points from a file, and putting the index and line in the message, are only tested.
+- **Cooling.** If the rows above any bad one ever cool, the run is rejected with the index of the
+  first fault, spike or not. Points that heat up without cooling, and start with some mass, always
+  make a curve. Reading the rows from a file, numbering their lines, and putting the index and line
+  in the message, are only tested.
+- **Spikes.** Leaving out a curve's spikes keeps every other reading, in order. It never changes the
+  first reading, the last or the total loss, and a curve whose mass never rises keeps them all.
+  Which readings count as spikes, that a run's steps are found in what's left, and the rejection of
+  a bad first or last reading, are only tested.
 - **Tallies.** A material's tally counts just the curves that were added for it, each one whole: its
   curves, its steps and the sums of its onsets. Each average is the mean of its onsets, to nine
   decimal places, and lies between the lowest and the highest of them.
@@ -133,8 +139,10 @@ couldn't prove safe are checked at run time, and would stop the program.
 Only tested:
 - That the steps found are the real ones, and their numbers are accurate. They're compared with
   made-up curves whose answers are known, but not with an instrument's. Those have symmetric and
-  lopsided steps, noise, drift, buoyancy, bad readings, steps that are near an end or cut off, and
-  windows from 0 to 150 °C.
+  lopsided steps, noise, drift, sloping plateaus, brief and gradual buoyancy, bad readings, steps
+  that are near an end or cut off, and windows from 0 to 150 °C.
+- That a run reads the same once a spreadsheet has saved it. That's tried on generated files with
+  padding and quotes, but not with a real spreadsheet.
 - What's printed, its rounding, the options and the exit codes. The final tables are compared with a
   plain model's, on generated folders.
 - That the runs really are shared among as many cores as `--jobs` allows, and that each printed
