@@ -1,25 +1,25 @@
 # Notes
 
 ## Open questions
-- **Which onsets are averaged together?** A material's first steps are, then its second steps, and
-  so on. If one curve has an extra early step, such as moisture, its later steps are averaged with
-  the wrong ones. The table shows how many curves went into each average, so that this can be seen.
-- **Should a quoted comment take in the cells after it?** It doesn't, as the ticket says. But a
-  spreadsheet that splits `# material: Nylon 6,6` at its comma, and then quotes every text cell,
-  saves `"# material: Nylon 6",6`. That names Nylon 6, against rule 8.
+- **Which way is "half up" below 0 °C?** An average onset of -10.05 °C is taken to be -10.1, away
+  from zero, since that's how the Steps table rounds.
 
 ## Rules that must always hold
 1. The steps of a curve are listed in order of temperature, and never overlap.
 2. The steps of a curve never lose more between them than the curve lost in all.
 3. A curve whose temperature ever falls is rejected, and I'm told the first point where it does,
    unless a bad row comes first.
-4. A tally never counts half a curve. Its curves, steps and onsets change together.
+4. A tally never counts half a curve. Its curves, steps and groups change together, so each line
+   reflects whole curves.
 5. Every run is either counted once, under its own material, or listed as rejected with a reason.
-6. The final table is the same however the curves were shared among the tasks.
+6. All the final tables are the same in whatever order the curves finish.
 7. Leaving a reading out never hides a fall in temperature, moves its index, or changes the total
    loss.
 8. A run saved again by a spreadsheet, with padding commas and quoted comments, gives the same
    answers.
+9. Every counted step is in exactly one group of its own material, and no group has two steps of one
+   curve.
+10. A curve's steps fall into groups in their own order.
 
 ## Other rules
 - A curve's total loss is its first mass less its last. The steps count only mass that lies between
@@ -71,4 +71,12 @@
 - A row needs as many cells as the headings, padding included. A spreadsheet evens out a row that
   was too short or too long, which is then judged by its temperature and mass alone.
 - Printed losses are rounded down, so that they too never add up to more than the printed total.
+- A quoted comment takes in the cells after it, joined by commas.
+- Steps are grouped by their printed onsets, and a run's line groups just the curves counted so far.
+  So a later curve can join two groups, or split one.
+- Whether a run spans a group is judged by its first and last temperatures as they were read, and
+  the group's average onset as it's printed.
+- A median includes the curve that's being judged. Of two curves that disagree, the one with the
+  higher value is listed.
+- A curve to check still counts everywhere, and doesn't change the exit code.
 - A folder with no runs is an error, with exit code 2.
