@@ -62,8 +62,9 @@ headings, are ignored.
 
 A spreadsheet may save the file again. Commas and spaces are dropped from the end of the material's
 name, and a line of only commas is a blank line, anywhere. Above the headings, a quoted first cell
-that begins with `#` is a comment, read as that cell's text, so `"# material: Nylon 6,6",` names
-Nylon 6,6. Otherwise names have to match exactly.
+that begins with `#` is a comment, and takes in the cells after it, joined by commas. So both
+`"# material: Nylon 6,6",` and `"# material: Nylon 6",6` name Nylon 6,6. Otherwise names have to
+match exactly.
 
 ## Bad readings
 

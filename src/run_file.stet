@@ -68,8 +68,7 @@ fn split_comments(text: Str) -> (List<Text>, Str) {
 }
 
 // Returns the comment or blank line that starts the text, and how many lines it takes. A
-// spreadsheet pads a line with commas, and quotes a cell that has a comma, a quote or a line break
-// in it.
+// spreadsheet splits a line into cells at its commas, pads it with more, and may quote any cell.
 fn next_comment(text: Str) -> (Text, Size)? {
   line = text.cut('\n').0
   if line.starts_with("#") or line.split(',').all(cell => cell.is_blank()) { return (line, 1) }
@@ -78,7 +77,7 @@ fn next_comment(text: Str) -> (Text, Size)? {
   // A row that isn't valid is left to be read as the headings.
   var reader = csv.reader(text, ',')
   _ = reader.next() catch _ { return none }
-  (reader.row[0], 1 + reader.row.sum(cell => cell.count("\n")))
+  (reader.row.join(","), 1 + reader.row.sum(cell => cell.count("\n")))
 }
 
 // The name keeps its case, since Co and CO are different materials.

@@ -226,14 +226,22 @@ table Row | text: Str {
   half    | ",9"
 }
 
-// A spreadsheet pads every line to the same number of cells, and may quote a comment.
-data Spreadsheet { padding: Padding, quotes_comments: Bool, is_windows: Bool }
+// A spreadsheet pads every line to the same number of cells, and may quote a comment, either whole
+// or after splitting it at its commas.
+data Spreadsheet { padding: Padding, quoting: Quoting, is_windows: Bool }
+type Quoting = bare | whole | each_cell
 type Padding = Int where 0 <= it <= 3
+
+fn quoted(cell: Str) -> Text { "\"{cell.replace("\"", "\"\"")}\"" }
 
 fn Spreadsheet.save(self, lines: [Text]) -> Text {
   saved = lines.map(line => {
-    is_quoted = @quotes_comments and line.starts_with("#")
-    cells = if is_quoted { "\"{line.replace("\"", "\"\"")}\"" } else { line }
+    cells = match if line.starts_with("#") { @quoting } else { Quoting.bare } {
+      :bare => line
+      :whole => quoted(line)
+      :each_cell => line.split(',').map(cell => quoted(cell)).join(",")
+    }
+
     is_one_cell = line.is_blank() or line.starts_with("#")
     cells + ",".repeat(@padding + if is_one_cell { 1 } else { 0 })
   })
@@ -267,7 +275,9 @@ test material_in {
   "# material: ,Nylon 6, 6"                => ",Nylon 6, 6"
   "# material: \"Gypsum\","                => "\"Gypsum\""
   "\"# material: Gypsum, \""               => "Gypsum"
-  "\"# material: Gypsum\",batch 7"         => "Gypsum"
+  "\"# material: Gypsum\",batch 7"         => "Gypsum,batch 7"
+  "\"# material: Nylon 6\",6"              => "Nylon 6,6"
+  "\"# material: Nylon 6\",\"6\",,"        => "Nylon 6,6"
   "\"# see\",# material: A\n# material: B" => "B"
 }
 
