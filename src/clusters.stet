@@ -15,9 +15,64 @@ pub data Place { onset: Onset, number: Int }
 
 Place is Ordered
 
+// The places from `first` to `last`, with both ends.
+pub data Span { first: Place, last: Place }
+
+pub fn Span.has(self, place: Place) -> Bool { @first <= place and place <= @last }
+
 // There are `size` steps at this place. `previous` and `next` have the onsets of the steps beside
 // them in their own curves. Both are sorted, so they don't depend on which curve arrived first.
 pub data Cluster { place: Place, size: Int = 0, previous: List<Onset> = [], next: List<Onset> = [] }
+
+pub spec fn is_in_order(clusters: [Cluster]) -> Bool {
+  (every j in 0..clusters.size {
+    every i in 0..j { clusters[i].place < clusters[j].place }
+  })
+    and every cluster in clusters {
+      cluster.size >= 1 and rises(cluster.previous) and rises(cluster.next)
+    }
+}
+
+pub spec fn rises(onsets: [Onset]) -> Bool { onsets.sorted((a, b) => a < b) }
+
+// Something that can be counted in one curve, or in the clusters of many.
+pub type Measure =
+  | steps_in(Span)
+  | tenths_in(Span)
+  | preceded(Place, Onset)
+  | followed(Place, Onset)
+
+pub spec fn of_step(measure: Measure, place: Place, previous: Onset?, next: Onset?) -> Int {
+  match measure {
+    :steps_in(span) => Int(span.has(place))
+    :tenths_in(span) => if span.has(place) { place.onset.units } else { 0 }
+    :preceded(at, onset) => Int(at == place and previous == onset)
+    :followed(at, onset) => Int(at == place and next == onset)
+  }
+}
+
+pub spec fn of_cluster(measure: Measure, cluster: Cluster) -> Int {
+  place = cluster.place
+  match measure {
+    :steps_in(span) => if span.has(place) { cluster.size } else { 0 }
+    :tenths_in(span) => if span.has(place) { place.onset.units * cluster.size } else { 0 }
+    :preceded(at, onset) => if at == place { cluster.previous.count_of(onset) } else { 0 }
+    :followed(at, onset) => if at == place { cluster.next.count_of(onset) } else { 0 }
+  }
+}
+
+pub spec fn of_clusters(measure: Measure, clusters: [Cluster]) -> Int {
+  clusters.sum(cluster => of_cluster(measure, cluster))
+}
+
+pub spec fn of_curve(measure: Measure, onsets: [Onset]) -> Int {
+  range_list(0, onsets.size).sum(at => of_step_at(measure, onsets, at))
+}
+
+pub spec fn of_step_at(measure: Measure, onsets: [Onset], at: Int) -> Int {
+  onset = onsets.get(at) else return 0
+  of_step(measure, Place { onset, number: at + 1 }, onsets.get(at - 1), onsets.get(at + 1))
+}
 
 // Adds one curve's steps.
 pub fn add_curve(edit clusters: List<Cluster>, onsets: [Onset]) {

@@ -1,14 +1,22 @@
 // Cuts a material's sorted steps into groups, each of which has at most one step of any curve.
-import ./clusters { Cluster, Onset, Place, Tenths }
+import ./clusters { Cluster, Onset, Place, Span, Tenths }
 
 // Neighboring onsets that are more than this many °C apart are never in one group.
 pub type MaxGap = F64 where 0.0 <= it, "can't be negative"
 
-// A group has the `size` steps from `first` to `last`, and `average` is of their onsets.
-pub data Group { first: Place, last: Place, size: Int, average: Tenths }
+// A group has the `size` steps that are in its span, and `average` is of their onsets.
+pub data Group { span: Span, size: Int, average: Tenths }
 
 // Returns the groups, coolest first.
 pub fn find(sorted: [Cluster], max_gap: MaxGap) -> List<Group> {
+  // An average onset is the mean of its group's onsets, and never outside their range.
+  claim every group in result {
+    tenths = clusters.of_clusters(:tenths_in(group.span), sorted)
+    group.size == clusters.of_clusters(:steps_in(group.span), sorted)
+      and 2 * (group.average.units * group.size - tenths).abs() <= group.size
+      and group.span.first.onset <= group.average <= group.span.last.onset
+  }
+
   // The clusters before `from` are in groups. `cuts` has the cuts beyond it, with the nearest last.
   var groups = List<Group>(), from = 0, cuts = List<Size>()
   while from < sorted.size {
@@ -67,5 +75,5 @@ fn best_cut(piece: [Cluster]) -> Size {
 fn group_of(piece: [Cluster]) -> Group {
   size = piece.sum(cluster => cluster.size)
   average = piece.sum(cluster => cluster.place.onset * cluster.size).div(size, :half_up)
-  Group { first: piece[0].place, last: piece[piece.size - 1].place, size, average }
+  Group { span: Span { first: piece[0].place, last: piece[piece.size - 1].place }, size, average }
 }

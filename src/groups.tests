@@ -59,7 +59,7 @@ test "the groups agree with a plain model's" (drawn: List<Steps>, gap: Gap) {
   for index, group in found {
     steps = expected[index]
     places = steps.map(step => Place { onset: Tenths.units(step.onset), number: step.number })
-    expect group.first == places[0] and group.last == places[places.size - 1]
+    expect group.span == Span { first: places[0], last: places[places.size - 1] }
     expect group.size == steps.size and group.average.units == plain_groups.average_of(steps)
   }
 }

@@ -4,6 +4,7 @@
 import cli
 import cores
 import io
+import ./groups { MaxGap }
 import ./report
 import ./smoothing { Window }
 import ./steps { Percent, Settings }
@@ -15,15 +16,17 @@ type Jobs = Int where it >= 1, "must be at least 1"
 // CSV file with the columns temperature (in °C) and mass, below a line "# material: NAME".
 data Options {
   folder: cli.File,
-  window: Window = 10.0,  // smooth over this many °C
-  min_loss: Percent?,     // ignore steps that lose less of the starting mass (1 by default)
-  jobs: Jobs?,            // use at most N cores
+  window: Window = 10.0,   // smooth over this many °C
+  min_loss: Percent?,      // ignore steps that lose less of the starting mass (1 by default)
+  max_gap: MaxGap = 25.0,  // match steps whose onsets are at most this many °C from the next
+  jobs: Jobs?,             // use at most N cores
 }
 
 Options is cli.Cli {
   folder as "FOLDER",
   window as "--window DEGREES",
   min_loss as "--min-loss PERCENT",
+  max_gap as "--match DEGREES",
   jobs as "-j --jobs N"
 }
 
@@ -40,8 +43,9 @@ fn main() -> u8 {
 
   // As a default in Options, --help would show this with nine decimal places.
   min_loss = options.min_loss else 1
-  done = survey.run(folder, files, Settings { window: options.window, min_loss })
-  Console.print("\n{report.final_tables(done.outcomes, done.tallies).trim_end()}")
+  done = survey.run(folder, files, Settings { window: options.window, min_loss }, options.max_gap)
+  tables = report.final_tables(done.outcomes, done.tallies, options.max_gap)
+  Console.print("\n{tables.trim_end()}")
   if Stdout.flush() is :failed(reason) {
     return io.report(3, "mass-steps: output was lost: {reason}")
   }

@@ -2,6 +2,7 @@
 import file_details
 import server/scenarios { CommandResult, main_host, run_command, start_command, write_file }
 import ./curve { Amount }
+import ./plain_groups
 import ./sample_runs { cooling_run, run_text }
 
 // Runs a test's commands on a machine that has four cores, and two good runs in the folder `runs`.
@@ -120,11 +121,11 @@ test "the tables account for every run in any folder" (folder: Folder) with scen
 }
 
 fn material_row(material: Material, curves: [List<Int>]) -> Text? {
-  places = try curves.map(onsets => onsets.size).max()
-  averages = List.filled_by(places, place => {
-    onsets = curves.filter_map(each => each.get(place))
-    tenths = (20 * onsets.sum() + onsets.size) / (2 * onsets.size)
-    "{tenths / 10}.{tenths % 10} ({onsets.size})"
+  if curves.is_empty() { return none }
+  in_tenths = curves.map(onsets => onsets.map(onset => 10 * onset))
+  averages = plain_groups.groups_of(in_tenths, 250).map(group => {
+    tenths = plain_groups.average_of(group)
+    "{tenths / 10}.{tenths % 10} ({group.size})"
   })
 
   "{material.label} {curves.size} {curves.sum(onsets => onsets.size)} {averages.join(", ")}".trim()
@@ -173,6 +174,17 @@ test "the options change what counts as a step" with scenarios {
   })
 }
 
+test "--match sets how far apart a group's neighboring onsets may be" with scenarios {
+  with_tool(() => {
+    expect rows_of("Materials", run_command("runs --match 20"))
+      == ["Gypsum 2 3 110.0 (2), 600.0 (1)"]
+
+    apart = run_command("runs --match 19.99")
+    expect rows_of("Materials", apart) == ["Gypsum 2 3 100.0 (1), 120.0 (1), 600.0 (1)"]
+    expect apart.stdout.contains("2 curves, 3 steps, average onsets 100.0, 120.0, 600.0 °C\n")
+  })
+}
+
 fn dropping_to(mass: Amount) -> Text {
   "# material: Gypsum\ntemperature,mass\n0,10\n400,10\n500,{mass}\n1000,{mass}\n"
 }
@@ -209,7 +221,17 @@ test "it doesn't start without a folder of runs" with scenarios {
 }
 
 test "it doesn't start with an option that's out of range" with scenarios {
-  option = each("--window=-1", "--window=nan", "--min-loss=0", "--min-loss=101", "--jobs=0")
+  option = each(
+    "--window=-1",
+    "--window=nan",
+    "--min-loss=0",
+    "--min-loss=101",
+    "--jobs=0",
+    "--match=-1",
+    "--match=-0.01",
+    "--match=nan",
+    "--match=near",
+  )
   with_tool(() => {
     result = run_command("runs {option}")
     expect result.exit_code == 2

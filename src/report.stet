@@ -1,9 +1,11 @@
 // The text that the command prints.
 import printf
 import unicode
-import ./curve { Amount, Degrees, Mass }
+import ./clusters
+import ./curve { Amount, Mass, Temperature }
+import ./groups { MaxGap }
 import ./steps { Step }
-import ./tally { Tallies, Tally }
+import ./tally { Grouped, Tallies }
 
 pub data Measured {
   material: Text,
@@ -16,7 +18,7 @@ pub data Measured {
 pub type Outcome = measured(Measured) | rejected(reason: Text)
 
 // Returns the line for a curve that has just been added to `tally`.
-pub fn counted_line(file: Str, measured: Measured, tally: Tally) -> Text {
+pub fn counted_line(file: Str, measured: Measured, tally: Grouped) -> Text {
   var line = "{file}: {measured.steps.size.with_noun("step", "steps")}"
   if measured.left_out > 0 {
     line += ", {measured.left_out.with_noun("reading", "readings")} left out"
@@ -25,7 +27,7 @@ pub fn counted_line(file: Str, measured: Measured, tally: Tally) -> Text {
   line += ". {measured.material} so far: "
   line += "{tally.curves.with_noun("curve", "curves")}, {tally.steps.with_noun("step", "steps")}"
   if tally.steps > 0 {
-    line += ", average onsets {tally.onsets.map(onsets => tenths(onsets.average())).join(", ")} °C"
+    line += ", average onsets {tally.groups.map(group => group.average.text()).join(", ")} °C"
   }
 
   printf.replace_control_chars(line)
@@ -35,22 +37,23 @@ pub fn rejected_line(file: Str, reason: Str) -> Text {
   printf.replace_control_chars("{file}: rejected: {reason}")
 }
 
-type Tenths = Decimal(1)
-
-fn tenths(degrees: Degrees) -> Text {
-  rounded = Tenths.from_decimal(degrees, :half_up) else panic("fewer places always fit")
-  rounded.text()
-}
+fn tenths(temperature: Temperature) -> Text { clusters.rounded(temperature).text() }
 
 // Returns the tables that end a run: every step, each material's tally, and the rejected runs.
-pub fn final_tables(outcomes: [(Text, Outcome)], tallies: Tallies) -> Text {
-  [steps_table(outcomes), materials_table(tallies.sorted()), rejected_table(outcomes)].join("\n")
+pub fn final_tables(outcomes: [(Text, Outcome)], tallies: Tallies, max_gap: MaxGap) -> Text {
+  materials = tallies.sorted().map(((material, tally)) => (material, tally.grouped(max_gap)))
+  [steps_table(outcomes), materials_table(materials), rejected_table(outcomes)].join("\n")
 }
 
 // The tables don't depend on the order that the curves were added in.
-pub proof fn order_is_ignored(outcomes: [(Text, Outcome)], a: Tallies, b: Tallies) {
+pub proof fn order_is_ignored(
+  outcomes: [(Text, Outcome)],
+  a: Tallies,
+  b: Tallies,
+  max_gap: MaxGap,
+) {
   require is_permutation(a.added, b.added)
-  claim final_tables(outcomes, a) == final_tables(outcomes, b)
+  claim final_tables(outcomes, a, max_gap) == final_tables(outcomes, b, max_gap)
 
   tally.order_is_ignored(a, b)
 }
@@ -72,10 +75,10 @@ fn steps_table(outcomes: [(Text, Outcome)]) -> Text {
   section("Steps", headings, rows, [:left, :left, :right, :right, :right, :right, :right])
 }
 
-fn materials_table(tallies: [(Text, Tally)]) -> Text {
+fn materials_table(tallies: [(Text, Grouped)]) -> Text {
   var rows = List<List<Text>>()
   for (material, tally) in tallies {
-    averages = tally.onsets.map(onsets => "{tenths(onsets.average())} ({onsets.count})")
+    averages = tally.groups.map(group => "{group.average} ({group.size})")
     rows.push([material, "{tally.curves}", "{tally.steps}", averages.join(", ")])
   }
 

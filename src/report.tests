@@ -35,7 +35,7 @@ test "the tables list every step, each material in order, and each rejected run"
     ),
   ]
 
-  expect final_tables(outcomes, tallies) == """
+  expect final_tables(outcomes, tallies, 25.0) == """
     Steps
     File  Material   Step  Onset °C  End °C  Mass lost  % lost
     a     Quartz    total                        0.000    0.00
@@ -59,8 +59,8 @@ test "a name can't send control characters to the terminal" {
   measured = Measured { material: "\u{1b}[2J", starting_mass: 10, total_loss: 0, steps: [] }
   var tallies = Tallies()
   tallies.add_curve(measured.material, [])
-  printed = counted_line("\u{1b}a", measured, tallies.tally_of(measured.material))
+  printed = counted_line("\u{1b}a", measured, tallies.grouped(measured.material, 25.0))
     + rejected_line("\u{1b}b", "why")
-    + final_tables([("\u{1b}a", :measured(measured)), ("\u{1b}b", :rejected("why"))], tallies)
+    + final_tables([("\u{1b}a", :measured(measured)), ("\u{1b}b", :rejected("why"))], tallies, 25.0)
   expect not printed.contains("\u{1b}")
 }

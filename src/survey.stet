@@ -1,12 +1,13 @@
 // Shares a folder's runs among tasks, which add each curve to its material's tally as they finish.
 import cores
 import io
+import ./groups { MaxGap }
 import ./report { Measured, Outcome }
 import ./run_file
 import ./steps { Settings, Step }
 import ./tally { Tallies }
 
-locked port Board = Tallies { add_curve, tally_of, snapshot }
+locked port Board = Tallies { add_curve, grouped, snapshot }
 
 // `outcomes` has an entry for each file, in the order that they were given.
 pub data Survey { outcomes: List<(Text, Outcome)>, tallies: Tallies }
@@ -24,7 +25,7 @@ fn is_folder(path: Path) -> Bool {
   stat?.kind == :folder
 }
 
-pub fn run(folder: Path, files: [Text], settings: Settings) -> Survey {
+pub fn run(folder: Path, files: [Text], settings: Settings, max_gap: MaxGap) -> Survey {
   // No run is left out or listed twice.
   claim result.outcomes.map(entry => entry.0) == files
 
@@ -35,10 +36,10 @@ pub fn run(folder: Path, files: [Text], settings: Settings) -> Survey {
   claim never uses Board.add_curve except [share_out]
   claim gather.calls.size <= 1 and gather returned result
 
-  with Board = Tallies() { gather(folder, files, settings) }
+  with Board = Tallies() { gather(folder, files, settings, max_gap) }
 }
 
-fn gather(folder: Path, files: [Text], settings: Settings) -> Survey {
+fn gather(folder: Path, files: [Text], settings: Settings, max_gap: MaxGap) -> Survey {
   // The tallies that are returned are the board's, once every run is done.
   claim before Board.snapshot() { share_out returned _ }
   claim share_out.calls.size <= 1
@@ -46,11 +47,16 @@ fn gather(folder: Path, files: [Text], settings: Settings) -> Survey {
     share_out returned result.outcomes and Board.snapshot returned result.tallies
   }
 
-  outcomes = share_out(folder, files, settings)
+  outcomes = share_out(folder, files, settings, max_gap)
   Survey { outcomes, tallies: Board.snapshot() }
 }
 
-fn share_out(folder: Path, files: [Text], settings: Settings) -> List<(Text, Outcome)> {
+fn share_out(
+  folder: Path,
+  files: [Text],
+  settings: Settings,
+  max_gap: MaxGap,
+) -> List<(Text, Outcome)> {
   // In whatever order the tasks run, the curves that are added are just those that are listed as
   // measured, each under its own material and as many times as it's listed.
   claim if succeeds {
@@ -63,10 +69,10 @@ fn share_out(folder: Path, files: [Text], settings: Settings) -> List<(Text, Out
     }
   }
 
-  cores.map(files, file => (file, handle_run(folder, file, settings)))
+  cores.map(files, file => (file, handle_run(folder, file, settings, max_gap)))
 }
 
-fn handle_run(folder: Path, file: Str, settings: Settings) -> Outcome {
+fn handle_run(folder: Path, file: Str, settings: Settings, max_gap: MaxGap) -> Outcome {
   // A run is either added once, whole and under its own material, or rejected and not added.
   claim match result {
     :measured(measured) =>
@@ -77,7 +83,7 @@ fn handle_run(folder: Path, file: Str, settings: Settings) -> Outcome {
   claim keeps_rules(result)
 
   outcome = measure("{folder}/{file}", settings)
-  record(file, outcome)
+  record(file, outcome, max_gap)
   outcome
 }
 
@@ -126,7 +132,7 @@ fn read_run(path: Path) -> Text {
   io.read_text(path)
 }
 
-fn record(file: Str, outcome: Outcome) {
+fn record(file: Str, outcome: Outcome, max_gap: MaxGap) {
   // Each run gets one line, which is sent at once, even to a pipe or a file.
   claim Console.print.calls.size == 1
   claim after Console.print returned _ { Stdout.flush called }
@@ -137,7 +143,8 @@ fn record(file: Str, outcome: Outcome) {
     match outcome {
       :measured(measured) => {
         Board.add_curve(measured.material, measured.steps)
-        Console.print(report.counted_line(file, measured, Board.tally_of(measured.material)))
+        so_far = Board.grouped(measured.material, max_gap)
+        Console.print(report.counted_line(file, measured, so_far))
       }
       :rejected(reason) => Console.print(report.rejected_line(file, reason))
     }

@@ -1,7 +1,8 @@
 import sim
 import system { FakeDisk, FakeStdout }
+import ./plain_groups
 import ./sample_runs { cooling_run, run_text }
-import ./tally { Tally }
+import ./tally { Grouped }
 
 const usual = Settings { window: 10.0, min_loss: 1 }
 
@@ -29,20 +30,21 @@ fn disk_with_runs() -> FakeDisk {
 
 with Fs, Disk, FileInfo, FileControl = disk_with_runs(), Stdout, Console = FakeStdout.new()
 
-fn is_tally_of(tally: Tally, curves: [Sample]) -> Bool {
+fn is_tally_of(tally: Grouped, curves: [Sample]) -> Bool {
+  expected =
+    plain_groups.groups_of(curves.map(sample => sample.onsets.map(onset => 10 * onset)), 250)
   tally.curves == curves.size
     and tally.steps == curves.sum(sample => sample.onsets.size)
-    and [0, 1, 2].all(place => {
-      expected = curves.filter_map(sample => sample.onsets.get(place))
-      onsets = tally.onsets.get(place) else return expected.is_empty()
-      onsets.count == expected.size
-        and (F64(onsets.average()) * F64(onsets.count) - F64(expected.sum())).abs() < 0.01
-    })
+    and tally.groups.map(group => (group.size, group.average.units))
+      == expected.map(group => (group.size, plain_groups.average_of(group)))
 }
 
 fn is_for(tallies: Tallies, curves: [Sample]) -> Bool {
   ["Gypsum", "Kaolin"].all(material => {
-    is_tally_of(tallies.tally_of(material), curves.filter(sample => sample.material == material))
+    is_tally_of(
+      tallies.grouped(material, 25.0),
+      curves.filter(sample => sample.material == material),
+    )
   })
 }
 
@@ -63,7 +65,8 @@ fn has_only_whole_curves() -> Bool {
 
 test "whatever the order or the faults, the tallies only ever hold whole curves" {
   with Board = Tallies() {
-    outcomes = always(has_only_whole_curves, () => simulate(() => share_out("runs", files, usual)))
+    outcomes =
+      always(has_only_whole_curves, () => simulate(() => share_out("runs", files, usual, 25.0)))
 
     // A file that couldn't be read is rejected, and every other good one is counted once.
     expect outcomes.map(entry => entry.0) == files
@@ -74,7 +77,7 @@ test "whatever the order or the faults, the tallies only ever hold whole curves"
 }
 
 test "whatever the order, every curve is counted, and the printed tally grows by one each time" {
-  survey = simulate(only: [], () => run("runs", files, usual))
+  survey = simulate(only: [], () => run("runs", files, usual, 25.0))
   expect is_for(survey.tallies, samples)
   expect survey.outcomes[2].1 == :rejected("temperature decreases at index 2 (line 5)")
 

@@ -1,58 +1,42 @@
 // What's been found so far for each material. A tally only changes by gaining a whole curve.
 part proofs/tally
 
-import ./curve { Degrees, Temperature }
+import ./clusters { Cluster, Measure, Onset, is_in_order, of_clusters, of_curve }
+import ./groups { Group, MaxGap }
 import ./steps { Step }
-
-// The onsets of the steps that have the same place in their curves, such as all the second steps.
-// The sum is exact, so it doesn't depend on the order that the curves arrive in.
-pub data Onsets { count: Int = 0, sum_of_units: i128 = 0 }
 
 pub type Tally {
   pub readonly curves: Int = 0,
   pub readonly steps: Int = 0,
-  pub readonly onsets: List<Onsets> = [],
+  pub readonly clusters: List<Cluster> = [],
 }
-  // Every step that's counted has its onset in one average.
-  claim @steps == @onsets.sum(onsets => onsets.count)
+  claim @curves >= 0 and is_in_order(@clusters)
 
-  // No average has more onsets than there are curves, or none at all.
-  claim @curves >= 0 and every onsets in @onsets { 1 <= onsets.count <= @curves }
+// A tally as it's reported.
+pub data Grouped { curves: Int, steps: Int, groups: List<Group> }
 
-pub fn Onsets.average(self) -> Degrees {
-  require @count > 0
-
-  // It's the mean, to within the last decimal place.
-  claim (result.units * @count - @sum_of_units).abs() < @count
-
-  Degrees.units(Int(@sum_of_units / @count))
+pub fn Tally.grouped(self, max_gap: MaxGap) -> Grouped {
+  Grouped { curves: @curves, steps: @steps, groups: groups.find(@clusters, max_gap) }
 }
+
+spec fn onsets_of(found: [Step]) -> [Onset] { found.map(step => clusters.rounded(step.onset)) }
 
 // `after` is `before` with all of one more curve in it, and nothing else.
 spec fn adds_curve(before: Tally, found: [Step], after: Tally) -> Bool {
   after.curves == before.curves + 1
     and after.steps == before.steps + found.size
-    and after.onsets.size == max(before.onsets.size, found.size)
-    and every place, onsets in after.onsets {
-      adds_onset(before.onsets.get(place) else Onsets {}, found.get(place), onsets)
+    and every measure: Measure {
+      of_clusters(measure, after.clusters)
+        == of_clusters(measure, before.clusters) + of_curve(measure, onsets_of(found))
     }
-}
-
-spec fn adds_onset(before: Onsets, found: Step?, after: Onsets) -> Bool {
-  step = found else return after == before
-  after.count == before.count + 1 and after.sum_of_units == before.sum_of_units + step.onset.units
 }
 
 fn Tally.add_curve(edit self, found: [Step]) {
   claim adds_curve(old self, found, self)
 
   @curves += 1
-  for place, step in found {
-    if place == @onsets.size { @onsets.push(Onsets {}) }
-    @onsets[place].count += 1
-    @onsets[place].sum_of_units += step.onset.units
-    @steps += 1
-  }
+  @steps += found.size
+  clusters.add_curve(edit @clusters, found.map(step => clusters.rounded(step.onset)))
 }
 
 pub data Added { material: Text, steps: List<Step> }
@@ -76,16 +60,13 @@ spec fn is_tally_of(tally: Tally, curves: [Added]) -> Bool {
   opaque
   tally.curves == curves.size
     and tally.steps == curves.sum(each => each.steps.size)
-    and (every each in curves { each.steps.size <= tally.onsets.size })
-    and every place, onsets in tally.onsets {
-      onsets.count == curves.count(each => place < each.steps.size)
-        and onsets.sum_of_units == curves.sum(each => onset_units(each, place))
+    and every measure: Measure {
+      of_clusters(measure, tally.clusters) == of_curves(measure, curves)
     }
 }
 
-// A curve that has no step at this place adds nothing to the sum.
-spec fn onset_units(added: Added, place: Int) -> Int {
-  if added.steps.get(place) is some(step) { step.onset.units } else { 0 }
+spec fn of_curves(measure: Measure, curves: [Added]) -> Int {
+  curves.sum(each => of_curve(measure, onsets_of(each.steps)))
 }
 
 pub fn Tallies.new() -> Tallies {
@@ -102,6 +83,14 @@ pub fn Tallies.snapshot(self) -> Tallies {
 
 // A material that has had no curves has an empty tally.
 pub fn Tallies.tally_of(self, material: Str) -> Tally { @by_material.get(material) else Tally {} }
+
+// This is for each run's line, so it doesn't copy the tally.
+pub fn Tallies.grouped(self, material: Str, max_gap: MaxGap) -> Grouped {
+  claim result == @tally_of(material).grouped(max_gap)
+
+  tally = @by_material.get(material) else return Tally {}.grouped(max_gap)
+  tally.grouped(max_gap)
+}
 
 // Returns each material and its tally, in order of name.
 pub fn Tallies.sorted(self) -> List<(Text, Tally)> {
@@ -128,29 +117,6 @@ pub fn Tallies.add_curve(edit self, material: Str, found: [Step]) {
   @by_material.get_or_insert(material, Tally {}).add_curve(found)
   @added = proof_only(@added + [curve])
   proof stays_a_tally(before, curves_of(earlier, material), curve, @by_material[material])
-}
-
-// An average onset is never outside the range of the onsets that it's an average of.
-pub proof fn average_is_within_its_onsets(
-  tallies: Tallies,
-  material: Text,
-  place: Size,
-  low: Temperature,
-  high: Temperature,
-) {
-  require place < tallies.tally_of(material).onsets.size
-  require every curve in curves_of(tallies.added, material) {
-    if curve.steps.get(place) is some(step) { low <= step.onset <= high }
-  }
-
-  claim low <= tallies.tally_of(material).onsets[place].average() <= high
-
-  curves = curves_of(tallies.added, material)
-  onsets = tallies.tally_of(material).onsets[place]
-  prove is_tally_of(tallies.tally_of(material), curves)
-  prove onsets.count == curves.count(each => place < each.steps.size)
-  prove onsets.sum_of_units == curves.sum(each => onset_units(each, place))
-  sum_is_bounded(curves, place, low.units, high.units)
 }
 
 // The tallies don't depend on the order that the curves arrived in.

@@ -1,4 +1,5 @@
 import ./curve { Temperature }
+import ./plain_groups
 
 type Material = gypsum | kaolin
 
@@ -6,32 +7,53 @@ fn starting_at(onsets: [Temperature]) -> List<Step> {
   onsets.map(onset => Step { onset, end: onset, loss: 1 })
 }
 
-test "first steps are averaged with first steps, and second with second" {
+test "steps are averaged with those of their own material that start near them" {
   var tallies = Tallies()
   tallies.add_curve("gypsum", starting_at([100, 400]))
-  tallies.add_curve("gypsum", starting_at([111]))
+  tallies.add_curve("gypsum", starting_at([50, 111]))
   tallies.add_curve("gypsum", [])
-  tallies.add_curve("kaolin", starting_at([500]))
+  tallies.add_curve("kaolin", starting_at([410]))
 
-  gypsum = tallies.tally_of("gypsum")
-  expect gypsum.curves == 3 and gypsum.steps == 3
-  expect gypsum.onsets.map(onsets => onsets.count) == [2, 1]
-  expect gypsum.onsets.map(onsets => onsets.average()) == [105.5, 400]
-  expect tallies.tally_of("quartz").curves == 0
+  gypsum = tallies.grouped("gypsum", 25.0)
+  expect gypsum.curves == 3 and gypsum.steps == 4
+  expect gypsum.groups.map(group => group.size) == [1, 2, 1]
+  expect gypsum.groups.map(group => group.average) == [50, 105.5, 400]
+  expect tallies.grouped("quartz", 25.0) == Grouped { curves: 0, steps: 0, groups: [] }
+}
+
+test "onsets are rounded before they're matched or averaged" {
+  var tallies = Tallies()
+  for onset in [Temperature(99.95), 100.049, 125.049] {
+    tallies.add_curve("a", starting_at([onset]))
+  }
+
+  for onset in [Temperature(100.049), 100.049, 100.149] {
+    tallies.add_curve("b", starting_at([onset]))
+  }
+
+  expect tallies.grouped("a", 25.0).groups.map(group => group.size) == [3]
+  expect tallies.grouped("b", 25.0).groups.map(group => group.average) == [100]
+}
+
+// A half rounds away from zero.
+fn in_tenths(onset: Temperature) -> Int {
+  onset.units.sign() * ((onset.units.abs() + 50_000_000) / 100_000_000)
 }
 
 test "the tallies agree with a plain list of curves" (added: List<(Material, List<Temperature>)>) {
   var tallies = Tallies()
-  for (material, onsets) in added { tallies.add_curve(material.name, starting_at(onsets)) }
+  for (material, onsets) in added {
+    tallies.add_curve(material.name, starting_at(onsets.sorted()))
+  }
 
   for material in Material.all {
-    curves = added.filter(entry => entry.0 == material).map(entry => entry.1)
-    tally = tallies.tally_of(material.name)
+    curves = added.filter(entry => entry.0 == material).map(entry => entry.1.sorted())
+    tally = tallies.grouped(material.name, 25.0)
     expect tally.curves == curves.size and tally.steps == curves.sum(onsets => onsets.size)
-    for place, onsets in tally.onsets {
-      in_place = curves.filter_map(each => each.get(place))
-      expect onsets.count == in_place.size
-      expect onsets.average() == in_place.sum(onset => onset).div(in_place.size, :down)
-    }
+
+    expected =
+      plain_groups.groups_of(curves.map(onsets => onsets.map(onset => in_tenths(onset))), 250)
+    expect tally.groups.map(group => (group.size, group.average.units))
+      == expected.map(group => (group.size, plain_groups.average_of(group)))
   }
 }

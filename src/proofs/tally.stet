@@ -1,17 +1,6 @@
 // Lemmas for the claims in tally.stet.
 part of tally
 
-proof fn sum_is_bounded(curves: [Added], place: Size, low: Int, high: Int) {
-  require every curve in curves {
-    if place < curve.steps.size { low <= onset_units(curve, place) <= high }
-  }
-
-  claim low * curves.count(each => place < each.steps.size)
-    <= curves.sum(each => onset_units(each, place))
-  claim curves.sum(each => onset_units(each, place))
-    <= high * curves.count(each => place < each.steps.size)
-}
-
 proof fn stays_a_tally(before: Tally, curves: [Added], curve: Added, after: Tally) {
   require is_tally_of(before, curves), adds_curve(before, curve.steps, after)
   claim is_tally_of(after, curves + [curve])
@@ -35,9 +24,6 @@ proof fn any_order(tally: Tally, curves: [Added], reordered: [Added]) {
 proof fn only_one_tally(a: Tally, b: Tally, curves: [Added]) {
   require is_tally_of(a, curves), is_tally_of(b, curves)
   claim a == b
-
-  prove if a.onsets.size < b.onsets.size { b.onsets[a.onsets.size].count == 0 }
-  prove if b.onsets.size < a.onsets.size { a.onsets[b.onsets.size].count == 0 }
 }
 
 proof fn same_sorted_keys(a: Map<Text, Tally>, b: Map<Text, Tally>) {
