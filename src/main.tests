@@ -37,6 +37,12 @@ test "it prints each tally as it changes, and then the tables" with scenarios {
       Material  Curves  Steps  Average onsets °C (curves in each)
       Gypsum         2      3  110.0 (2), 600.0 (1)
 
+      Summary
+      Material  Group  Curves  Onset °C  Lowest  Highest  % lost  Least   Most
+      Gypsum        1       2     110.0   100.0    120.0   10.00  10.00  10.00
+      Gypsum        2       1     600.0   600.0    600.0   10.00  10.00  10.00
+      Gypsum    other       2                               0.00   0.00   0.00
+
       Rejected
       File   Reason
       c.csv  temperature decreases at index 2 (line 5)
@@ -274,6 +280,11 @@ test "a bad reading doesn't split a step" with scenarios {
     Material  Curves  Steps  Average onsets °C (curves in each)
     M              1      1  300.0 (1)
 
+    Summary
+    Material  Group  Curves  Onset °C  Lowest  Highest  % lost  Least   Most
+    M             1       1     300.0   300.0    300.0   10.00  10.00  10.00
+    M         other       1                               0.00   0.00   0.00
+
     Rejected: none
 
     """
@@ -300,6 +311,11 @@ test "a spike is more than 2% from both its neighbors, which are within 10 °C" 
     Material  Curves  Steps  Average onsets °C (curves in each)
     M              3      3  300.0 (3)
 
+    Summary
+    Material  Group  Curves  Onset °C  Lowest  Highest  % lost  Least   Most
+    M             1       3     300.0   300.0    300.0   40.00  40.00  40.00
+    M         other       3                               0.00   0.00   0.00
+
     Rejected: none
 
     """
@@ -319,6 +335,8 @@ test "a spike doesn't hide a fall in temperature, or move its index" with scenar
     Steps: none
 
     Materials: none
+
+    Summary: none
 
     Rejected
     File   Reason
@@ -383,6 +401,11 @@ test "a run with a bad first or last reading is rejected, once its spikes are le
     Material  Curves  Steps  Average onsets °C (curves in each)
     M              2      2  300.0 (2)
 
+    Summary
+    Material  Group  Curves  Onset °C  Lowest  Highest  % lost  Least   Most
+    M             1       2     300.0   300.0    300.0   39.00  38.00  40.00
+    M         other       2                               0.00   0.00   0.00
+
     Rejected
     File   Reason
     a.csv  the last reading is too heavy (line 7)
@@ -422,6 +445,13 @@ test "a run that a spreadsheet saved is tallied with its material" with scenario
     Gypsum          2      2  300.0 (2)
     Nylon 6,6       2      2  300.0 (2)
 
+    Summary
+    Material   Group  Curves  Onset °C  Lowest  Highest  % lost  Least   Most
+    Gypsum         1       2     300.0   300.0    300.0   40.00  40.00  40.00
+    Gypsum     other       2                               0.00   0.00   0.00
+    Nylon 6,6      1       2     300.0   300.0    300.0   40.00  40.00  40.00
+    Nylon 6,6  other       2                               0.00   0.00   0.00
+
     Rejected
     File   Reason
     e.csv  no "# material: NAME" line above the data
@@ -447,6 +477,8 @@ test "of a fall in temperature and a bad row, the first in the file is reported"
     Steps: none
 
     Materials: none
+
+    Summary: none
 
     Rejected
     File   Reason

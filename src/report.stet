@@ -5,6 +5,7 @@ import ./clusters
 import ./curve { Amount, Mass, Temperature }
 import ./groups { MaxGap }
 import ./steps { Step }
+import ./summary { Losses, PrintedCurve, Share, Summary }
 import ./tally { Grouped, Tallies }
 
 pub data Measured {
@@ -39,10 +40,27 @@ pub fn rejected_line(file: Str, reason: Str) -> Text {
 
 fn tenths(temperature: Temperature) -> Text { clusters.rounded(temperature).text() }
 
-// Returns the tables that end a run: every step, each material's tally, and the rejected runs.
+// Returns the tables that end a run. `tallies` has to count just the curves that were measured.
 pub fn final_tables(outcomes: [(Text, Outcome)], tallies: Tallies, max_gap: MaxGap) -> Text {
   materials = tallies.sorted().map(((material, tally)) => (material, tally.grouped(max_gap)))
-  [steps_table(outcomes), materials_table(materials), rejected_table(outcomes)].join("\n")
+  summaries = summarize(outcomes, materials)
+  [
+    steps_table(outcomes),
+    materials_table(materials),
+    summary_table(summaries),
+    rejected_table(outcomes),
+  ].join("\n")
+}
+
+// Returns each material's summary, in the order of `materials`.
+fn summarize(outcomes: [(Text, Outcome)], materials: [(Text, Grouped)]) -> Map<Text, Summary> {
+  var curves = Map<Text, List<PrintedCurve>>()
+  for (_, outcome) in outcomes {
+    :measured(measured) = outcome else continue
+    curves.get_or_insert(measured.material, []).push(PrintedCurve.of(measured))
+  }
+
+  Map.of(materials, ((material, tally)) => (material, Summary.of(curves[material], tally.groups)))
 }
 
 // The tables don't depend on the order that the curves were added in.
@@ -86,6 +104,45 @@ fn materials_table(tallies: [(Text, Grouped)]) -> Text {
   section("Materials", headings, rows, [:left, :right, :right])
 }
 
+fn summary_table(summaries: Map<Text, Summary>) -> Text {
+  var rows = List<List<Text>>()
+  for material, summed in summaries {
+    for index, each in summed.groups {
+      group = each.group
+      place: List<Text> = [material, "{index + 1}", "{group.size}"]
+      onsets: List<Text> = [
+        "{group.average}",
+        "{group.span.first.onset}",
+        "{group.span.last.onset}",
+      ]
+      rows.push(place + onsets + spread_cells(each.losses))
+    }
+
+    rows.push(
+      [material, "other", "{summed.curves}", "", "", ""] + spread_cells(summed.other_losses)
+    )
+  }
+
+  headings: List<Text> = [
+    "Material", "Group", "Curves", "Onset °C", "Lowest", "Highest", "% lost", "Least", "Most",
+  ]
+  section("Summary", headings, rows, [
+    :left,
+    :right,
+    :right,
+    :right,
+    :right,
+    :right,
+    :right,
+    :right,
+    :right,
+  ])
+}
+
+fn spread_cells(losses: Losses) -> List<Text> {
+  [percent(losses.average), percent(losses.least), percent(losses.most)]
+}
+
 fn rejected_table(outcomes: [(Text, Outcome)]) -> Text {
   var rows = List<List<Text>>()
   for (file, outcome) in outcomes {
@@ -114,9 +171,11 @@ fn loss_cells(loss: Amount, starting_mass: Mass) -> List<Text> {
   dropped = ("{starting_mass.units}".size - 5).clamp(0, Amount.places)
   [
     with_places(loss.units / Int(10).pow(dropped), Amount.places - dropped),
-    with_places(i128(loss.units) * 10_000 / starting_mass.units, 2),
+    percent(summary.share_of(loss, starting_mass)),
   ]
 }
+
+fn percent(share: Share) -> Text { with_places(share, 2) }
 
 // Formats a count of tenths, hundredths or the like.
 fn with_places(units: i128, places: Size) -> Text {

@@ -48,6 +48,13 @@ test "the tables list every step, each material in order, and each rejected run"
     Gypsum         1      2  100.0 (1), 600.0 (1)
     Quartz         1      0
 
+    Summary
+    Material  Group  Curves  Onset °C  Lowest  Highest  % lost  Least   Most
+    Gypsum        1       1     100.0   100.0    100.0    7.50   7.50   7.50
+    Gypsum        2       1     600.0   600.0    600.0   10.00  10.00  10.00
+    Gypsum    other       1                               2.50   2.50   2.50
+    Quartz    other       1                               0.00   0.00   0.00
+
     Rejected
     File  Reason
     b     the temperature never rises

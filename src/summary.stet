@@ -1,0 +1,64 @@
+// Sums up a material's curves group by group, from their numbers as the Steps table prints them.
+import ./clusters { Onset, Place, Span }
+import ./curve { Amount, Mass }
+import ./groups { Group }
+import ./report { Measured }
+
+// A share of a curve's starting mass, in hundredths of a percent.
+pub type Share = i128
+
+// It's rounded down, so that the printed steps can't add up to more than the printed total.
+pub fn share_of(amount: Amount, starting_mass: Mass) -> Share {
+  require amount >= 0, starting_mass > 0
+
+  i128(amount.units) * 10_000 / starting_mass.units
+}
+
+pub data PrintedStep { place: Place, loss: Share }
+
+// `other_loss` is the loss that's in no step.
+pub data PrintedCurve { steps: List<PrintedStep>, other_loss: Share }
+
+pub fn PrintedCurve.of(measured: Measured) -> PrintedCurve {
+  start = measured.starting_mass
+  steps = List.filled_by(measured.steps.size, at => PrintedStep {
+    place: Place { onset: clusters.rounded(measured.steps[at].onset), number: at + 1 },
+    loss: share_of(measured.steps[at].loss, start),
+  })
+
+  other_loss = share_of(measured.total_loss, start) - steps.sum(step => step.loss)
+  PrintedCurve { steps, other_loss }
+}
+
+pub fn PrintedCurve.step_in(self, span: Span) -> PrintedStep? {
+  @steps.first_where(step => span.has(step.place))
+}
+
+pub data Losses { average: Share, least: Share, most: Share }
+
+fn Losses.of(shares: [Share]) -> Losses {
+  require not shares.is_empty()
+
+  sorted = shares.sorted_by(share => share)
+  Losses { average: sorted.sum() / sorted.size, least: sorted[0], most: sorted[sorted.size - 1] }
+}
+
+pub data GroupSummary { group: Group, losses: Losses }
+
+pub data Summary { curves: Size, groups: List<GroupSummary>, other_losses: Losses }
+
+// `found` has to be the groups of just these curves.
+pub fn Summary.of(curves: [PrintedCurve], found: [Group]) -> Summary {
+  require not curves.is_empty()
+
+  Summary {
+    curves: curves.size,
+    groups: found.map(group => GroupSummary.of(curves, group)),
+    other_losses: Losses.of(curves.map(each => each.other_loss)),
+  }
+}
+
+fn GroupSummary.of(curves: [PrintedCurve], group: Group) -> GroupSummary {
+  steps = curves.filter_map(each => each.step_in(group.span))
+  GroupSummary { group, losses: Losses.of(steps.map(step => step.loss)) }
+}
