@@ -43,6 +43,11 @@ test "it prints each tally as it changes, and then the tables" with scenarios {
       Gypsum        2       1     600.0   600.0    600.0   10.00  10.00  10.00
       Gypsum    other       2                               0.00   0.00   0.00
 
+      To check
+      File   Reason
+      b.csv  step 1 starts at 120.0 °C, usually 100.0 °C
+      b.csv  no step near 600.0 °C
+
       Rejected
       File   Reason
       c.csv  temperature decreases at index 2 (line 5)
@@ -285,6 +290,8 @@ test "a bad reading doesn't split a step" with scenarios {
     M             1       1     300.0   300.0    300.0   10.00  10.00  10.00
     M         other       1                               0.00   0.00   0.00
 
+    To check: none
+
     Rejected: none
 
     """
@@ -316,6 +323,8 @@ test "a spike is more than 2% from both its neighbors, which are within 10 °C" 
     M             1       3     300.0   300.0    300.0   40.00  40.00  40.00
     M         other       3                               0.00   0.00   0.00
 
+    To check: none
+
     Rejected: none
 
     """
@@ -337,6 +346,8 @@ test "a spike doesn't hide a fall in temperature, or move its index" with scenar
     Materials: none
 
     Summary: none
+
+    To check: none
 
     Rejected
     File   Reason
@@ -406,6 +417,8 @@ test "a run with a bad first or last reading is rejected, once its spikes are le
     M             1       2     300.0   300.0    300.0   39.00  38.00  40.00
     M         other       2                               0.00   0.00   0.00
 
+    To check: none
+
     Rejected
     File   Reason
     a.csv  the last reading is too heavy (line 7)
@@ -452,6 +465,8 @@ test "a run that a spreadsheet saved is tallied with its material" with scenario
     Nylon 6,6      1       2     300.0   300.0    300.0   40.00  40.00  40.00
     Nylon 6,6  other       2                               0.00   0.00   0.00
 
+    To check: none
+
     Rejected
     File   Reason
     e.csv  no "# material: NAME" line above the data
@@ -479,6 +494,8 @@ test "of a fall in temperature and a bad row, the first in the file is reported"
     Materials: none
 
     Summary: none
+
+    To check: none
 
     Rejected
     File   Reason

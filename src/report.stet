@@ -1,6 +1,7 @@
 // The text that the command prints.
 import printf
 import unicode
+import ./checks { Reason }
 import ./clusters
 import ./curve { Amount, Mass, Temperature }
 import ./groups { MaxGap }
@@ -10,6 +11,8 @@ import ./tally { Grouped, Tallies }
 
 pub data Measured {
   material: Text,
+  coolest: Temperature,
+  hottest: Temperature,
   starting_mass: Mass,
   total_loss: Amount,
   steps: List<Step>,
@@ -48,6 +51,7 @@ pub fn final_tables(outcomes: [(Text, Outcome)], tallies: Tallies, max_gap: MaxG
     steps_table(outcomes),
     materials_table(materials),
     summary_table(summaries),
+    to_check_table(outcomes, summaries),
     rejected_table(outcomes),
   ].join("\n")
 }
@@ -141,6 +145,30 @@ fn summary_table(summaries: Map<Text, Summary>) -> Text {
 
 fn spread_cells(losses: Losses) -> List<Text> {
   [percent(losses.average), percent(losses.least), percent(losses.most)]
+}
+
+fn to_check_table(outcomes: [(Text, Outcome)], summaries: Map<Text, Summary>) -> Text {
+  var rows = List<List<Text>>()
+  for (file, outcome) in outcomes {
+    :measured(measured) = outcome else continue
+    for reason in checks.reasons(PrintedCurve.of(measured), summaries[measured.material]) {
+      rows.push([file, reason_text(reason)])
+    }
+  }
+
+  section("To check", ["File", "Reason"], rows, [])
+}
+
+fn reason_text(reason: Reason) -> Text {
+  match reason {
+    :extra_step(step) => "extra step at {step.place.onset} °C"
+    :no_step(onset) => "no step near {onset} °C"
+    :odd_onset(step, usual) =>
+      "step {step.place.number} starts at {step.place.onset} °C, usually {usual} °C"
+    :odd_loss(step, usual) =>
+      "step {step.place.number} loses {percent(step.loss)}%, usually {percent(usual)}%"
+    :odd_other_loss(loss, usual) => "loses {percent(loss)}% in no step, usually {percent(usual)}%"
+  }
 }
 
 fn rejected_table(outcomes: [(Text, Outcome)]) -> Text {

@@ -18,6 +18,10 @@ test "printed losses never add up to more than their printed total" (a: u32, b: 
   }
 }
 
+fn measured_as(material: Str, starting_mass: Mass, total_loss: Amount, steps: [Step]) -> Measured {
+  Measured { material, coolest: 25, hottest: 1025, starting_mass, total_loss, steps }
+}
+
 test "the tables list every step, each material in order, and each rejected run" {
   found: List<Step> = [
     Step { onset: 100.04, end: 150.05, loss: 1.5 },
@@ -27,12 +31,9 @@ test "the tables list every step, each material in order, and each rejected run"
   tallies.add_curve("Quartz", [])
   tallies.add_curve("Gypsum", found)
   outcomes: List<(Text, Outcome)> = [
-    ("a", :measured(Measured { material: "Quartz", starting_mass: 10, total_loss: 0, steps: [] })),
+    ("a", :measured(measured_as("Quartz", 10, 0, []))),
     ("b", :rejected("the temperature never rises")),
-    (
-      "c",
-      :measured(Measured { material: "Gypsum", starting_mass: 20, total_loss: 4, steps: found }),
-    ),
+    ("c", :measured(measured_as("Gypsum", 20, 4, found))),
   ]
 
   expect final_tables(outcomes, tallies, 25.0) == """
@@ -55,6 +56,8 @@ test "the tables list every step, each material in order, and each rejected run"
     Gypsum    other       1                               2.50   2.50   2.50
     Quartz    other       1                               0.00   0.00   0.00
 
+    To check: none
+
     Rejected
     File  Reason
     b     the temperature never rises
@@ -63,7 +66,7 @@ test "the tables list every step, each material in order, and each rejected run"
 }
 
 test "a name can't send control characters to the terminal" {
-  measured = Measured { material: "\u{1b}[2J", starting_mass: 10, total_loss: 0, steps: [] }
+  measured = measured_as("\u{1b}[2J", 10, 0, [])
   var tallies = Tallies()
   tallies.add_curve(measured.material, [])
   printed = counted_line("\u{1b}a", measured, tallies.grouped(measured.material, 25.0))

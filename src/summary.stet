@@ -1,6 +1,6 @@
 // Sums up a material's curves group by group, from their numbers as the Steps table prints them.
 import ./clusters { Onset, Place, Span }
-import ./curve { Amount, Mass }
+import ./curve { Amount, Degrees, Mass, Temperature }
 import ./groups { Group }
 import ./report { Measured }
 
@@ -16,8 +16,13 @@ pub fn share_of(amount: Amount, starting_mass: Mass) -> Share {
 
 pub data PrintedStep { place: Place, loss: Share }
 
-// `other_loss` is the loss that's in no step.
-pub data PrintedCurve { steps: List<PrintedStep>, other_loss: Share }
+// `other_loss` is the loss that's in no step. The run went from `coolest` to `hottest`.
+pub data PrintedCurve {
+  steps: List<PrintedStep>,
+  other_loss: Share,
+  coolest: Temperature,
+  hottest: Temperature,
+}
 
 pub fn PrintedCurve.of(measured: Measured) -> PrintedCurve {
   start = measured.starting_mass
@@ -27,23 +32,38 @@ pub fn PrintedCurve.of(measured: Measured) -> PrintedCurve {
   })
 
   other_loss = share_of(measured.total_loss, start) - steps.sum(step => step.loss)
-  PrintedCurve { steps, other_loss }
+  PrintedCurve { steps, other_loss, coolest: measured.coolest, hottest: measured.hottest }
 }
 
 pub fn PrintedCurve.step_in(self, span: Span) -> PrintedStep? {
   @steps.first_where(step => span.has(step.place))
 }
 
-pub data Losses { average: Share, least: Share, most: Share }
+// A run can't lack a step at a temperature that it never went through.
+pub fn PrintedCurve.lacks(self, group: Group) -> Bool {
+  average = Degrees.from_decimal(group.average, :down) else panic("an average onset is in range")
+  @coolest <= average <= @hottest and @step_in(group.span) is none
+}
+
+// Of an even count, this is the lower middle value.
+fn median_of<T: Copy>(sorted: [T]) -> T { sorted[(sorted.size - 1) / 2] }
+
+pub data Losses { average: Share, median: Share, least: Share, most: Share }
 
 fn Losses.of(shares: [Share]) -> Losses {
   require not shares.is_empty()
 
   sorted = shares.sorted_by(share => share)
-  Losses { average: sorted.sum() / sorted.size, least: sorted[0], most: sorted[sorted.size - 1] }
+  Losses {
+    average: sorted.sum() / sorted.size,
+    median: median_of(sorted),
+    least: sorted[0],
+    most: sorted[sorted.size - 1],
+  }
 }
 
-pub data GroupSummary { group: Group, losses: Losses }
+// `lacking` is how many curves lack the group.
+pub data GroupSummary { group: Group, median_onset: Onset, losses: Losses, lacking: Size }
 
 pub data Summary { curves: Size, groups: List<GroupSummary>, other_losses: Losses }
 
@@ -60,5 +80,10 @@ pub fn Summary.of(curves: [PrintedCurve], found: [Group]) -> Summary {
 
 fn GroupSummary.of(curves: [PrintedCurve], group: Group) -> GroupSummary {
   steps = curves.filter_map(each => each.step_in(group.span))
-  GroupSummary { group, losses: Losses.of(steps.map(step => step.loss)) }
+  GroupSummary {
+    group,
+    median_onset: median_of(steps.map(step => step.place.onset).sorted()),
+    losses: Losses.of(steps.map(step => step.loss)),
+    lacking: curves.count(each => each.lacks(group)),
+  }
 }

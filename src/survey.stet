@@ -103,6 +103,8 @@ fn measure(path: Path, settings: Settings) -> Outcome {
     any run_file.parse(text) returned parsed {
       read_run(path) returned text
         and measured.material == parsed.material
+        and measured.coolest == parsed.curve.first().temperature
+        and measured.hottest == parsed.curve.last().temperature
         and measured.starting_mass == parsed.curve.points[0].mass
         and measured.total_loss == parsed.curve.total_loss()
         and measured.steps == steps.find(parsed.curve, settings)
@@ -119,6 +121,8 @@ fn measure(path: Path, settings: Settings) -> Outcome {
   parsed = run_file.parse(text) catch problem { return :rejected(problem.message()) }
   :measured(Measured {
     material: parsed.material,
+    coolest: parsed.curve.first().temperature,
+    hottest: parsed.curve.last().temperature,
     starting_mass: parsed.curve.first().mass,
     total_loss: parsed.curve.total_loss(),
     steps: steps.find(parsed.curve, settings),
