@@ -9,10 +9,14 @@ pub type Reason =
   | odd_onset(PrintedStep, usual: Onset)
   | odd_loss(PrintedStep, usual: Share)
   | odd_other_loss(Share, usual: Share)
+  | gains(Share)
 
 // A curve may be this far from a median: 10 °C, and 2 points.
 const max_degrees_off = 10
 const max_share_off = 200
+
+// A gain of more than 2% is listed even if it's usual, since it can shrink or hide steps.
+const max_gain = 200
 
 // Returns the reasons in the order that they're listed. `material` is the summary of the curve's
 // own.
@@ -25,6 +29,7 @@ pub fn reasons(curve: PrintedCurve, material: Summary) -> List<Reason> {
     found.push(:odd_other_loss(curve.other_loss, usual))
   }
 
+  if curve.gain > max_gain { found.push(:gains(curve.gain)) }
   found
 }
 

@@ -11,7 +11,7 @@ fn run_with(
   coolest: Temperature = 25,
   hottest: Temperature = 1025,
 ) -> PrintedCurve {
-  PrintedCurve { steps, other_loss: 0, coolest, hottest }
+  PrintedCurve { steps, other_loss: 0, gain: 0, coolest, hottest }
 }
 
 // Returns each curve's reasons.

@@ -68,6 +68,25 @@ pub fn Curve.total_loss(self) -> Amount {
   max(@first().mass - @last().mass, 0)
 }
 
+// Returns the largest rise in mass from one reading to any later one, or 0 if it never rises.
+pub fn Curve.largest_gain(self) -> Amount {
+  claim every j in 0..@points.size {
+    every i in 0..=j { @points[j].mass - @points[i].mass <= result }
+  }
+
+  claim any j in 0..@points.size {
+    any i in 0..=j { @points[j].mass - @points[i].mass == result }
+  }
+
+  var lightest = @first().mass, largest = Amount(0)
+  for point in @points {
+    lightest = min(lightest, point.mass)
+    largest = max(largest, point.mass - lightest)
+  }
+
+  largest
+}
+
 // A reading is only judged against a neighbor that's this close, and may differ from it by this
 // share of the starting mass.
 const max_neighbor_degrees = 10

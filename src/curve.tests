@@ -56,3 +56,13 @@ test "spikes are judged by their neighbors as they were read, and only once" {
   expect kept([100, 100, 0, 100, 0, 100, 100]) == [100, 100, 100, 100]
   expect kept([100, 100, 50, 0, 100, 100]) == [100, 100, 50, 100, 100]
 }
+
+test "the largest gain is from any reading to any later one" (measured: Curve) {
+  masses = measured.points.map(point => point.mass)
+  var largest = Amount(0)
+  for at, later in masses {
+    for earlier in masses[..at] { largest = max(largest, later - earlier) }
+  }
+
+  expect measured.largest_gain() == largest
+}

@@ -323,7 +323,9 @@ test "a spike is more than 2% from both its neighbors, which are within 10 °C" 
     M             1       3     300.0   300.0    300.0   40.00  40.00  40.00
     M         other       3                               0.00   0.00   0.00
 
-    To check: none
+    To check
+    File   Reason
+    c.csv  gains 3.00%
 
     Rejected: none
 
@@ -512,4 +514,15 @@ test "of a fall in temperature and a bad row, the first in the file is reported"
     run_of("25,10 , 300,10 290,9 310,x"),
   ]
   expect_unsmoothed(runs, CommandResult { exit_code: 1, stdout: expected })
+}
+
+test "a gain is listed if it's over 2.00% once rounded down, even in every curve" with scenarios {
+  with_tool(() => {
+    write_file("gains/a", run_of("25,10 300,10 320,6 600,6 700,6.200999 1025,6"))
+    write_file("gains/b", run_of("25,10 300,10 320,6 600,6 700,6.1 800,6.201 1025,6"))
+    write_file("gains/c", run_of("25,10 300,10 320,6 600,6 700,6.201 1025,6"))
+    result = run_command("gains")
+    expect result.exit_code == 0
+    expect rows_of("To check", result) == ["b gains 2.01%", "c gains 2.01%"]
+  })
 }

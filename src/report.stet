@@ -15,9 +15,10 @@ pub data Measured {
   hottest: Temperature,
   starting_mass: Mass,
   total_loss: Amount,
+  largest_gain: Amount,
   steps: List<Step>,
   left_out: Size = 0,
-} where starting_mass > 0 and total_loss >= 0
+} where starting_mass > 0 and total_loss >= 0 and largest_gain >= 0
 
 pub type Outcome = measured(Measured) | rejected(reason: Text)
 
@@ -168,6 +169,7 @@ fn reason_text(reason: Reason) -> Text {
     :odd_loss(step, usual) =>
       "step {step.place.number} loses {percent(step.loss)}%, usually {percent(usual)}%"
     :odd_other_loss(loss, usual) => "loses {percent(loss)}% in no step, usually {percent(usual)}%"
+    :gains(gain) => "gains {percent(gain)}%"
   }
 }
 

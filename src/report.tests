@@ -19,7 +19,15 @@ test "printed losses never add up to more than their printed total" (a: u32, b: 
 }
 
 fn measured_as(material: Str, starting_mass: Mass, total_loss: Amount, steps: [Step]) -> Measured {
-  Measured { material, coolest: 25, hottest: 1025, starting_mass, total_loss, steps }
+  Measured {
+    material,
+    coolest: 25,
+    hottest: 1025,
+    starting_mass,
+    total_loss,
+    largest_gain: 0,
+    steps,
+  }
 }
 
 test "the tables list every step, each material in order, and each rejected run" {

@@ -20,6 +20,7 @@ pub data PrintedStep { place: Place, loss: Share }
 pub data PrintedCurve {
   steps: List<PrintedStep>,
   other_loss: Share,
+  gain: Share,
   coolest: Temperature,
   hottest: Temperature,
 }
@@ -32,7 +33,8 @@ pub fn PrintedCurve.of(measured: Measured) -> PrintedCurve {
   })
 
   other_loss = share_of(measured.total_loss, start) - steps.sum(step => step.loss)
-  PrintedCurve { steps, other_loss, coolest: measured.coolest, hottest: measured.hottest }
+  gain = share_of(measured.largest_gain, start)
+  PrintedCurve { steps, other_loss, gain, coolest: measured.coolest, hottest: measured.hottest }
 }
 
 pub fn PrintedCurve.step_in(self, span: Span) -> PrintedStep? {

@@ -8,6 +8,7 @@ fn losing(step_losses: [Amount], total_loss: Amount) -> PrintedCurve {
     hottest: 1025,
     starting_mass: 10,
     total_loss,
+    largest_gain: 0,
     steps,
   })
 }

@@ -107,6 +107,7 @@ fn measure(path: Path, settings: Settings) -> Outcome {
         and measured.hottest == parsed.curve.last().temperature
         and measured.starting_mass == parsed.curve.points[0].mass
         and measured.total_loss == parsed.curve.total_loss()
+        and measured.largest_gain == parsed.curve.largest_gain()
         and measured.steps == steps.find(parsed.curve, settings)
         and measured.left_out == parsed.left_out
     }
@@ -125,6 +126,7 @@ fn measure(path: Path, settings: Settings) -> Outcome {
     hottest: parsed.curve.last().temperature,
     starting_mass: parsed.curve.first().mass,
     total_loss: parsed.curve.total_loss(),
+    largest_gain: parsed.curve.largest_gain(),
     steps: steps.find(parsed.curve, settings),
     left_out: parsed.left_out,
   })
