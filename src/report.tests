@@ -1,3 +1,7 @@
+import random
+import ./curve { Degrees }
+import ./plain_groups { PlainStep }
+
 test loss_cells {
   1.23456, 10                => ["1.234", "12.34"]
   0.0012345, 0.01            => ["0.001234", "12.34"]
@@ -81,4 +85,151 @@ test "a name can't send control characters to the terminal" {
     + rejected_line("\u{1b}b", "why")
     + final_tables([("\u{1b}a", :measured(measured)), ("\u{1b}b", :rejected("why"))], tallies, 25.0)
   expect not printed.contains("\u{1b}")
+}
+
+// The drawn numbers are few, and fall on and beside each limit.
+type Pick = Int where 0 <= it <= 5
+type DrawnSteps = List<(Pick, Pick, Pick)> where it.size <= 4
+data Drawn { is_kaolin: Bool, steps: DrawnSteps, lead: Pick, lag: Pick, other: Pick, gain: Pick }
+
+// Temperatures are in tenths of a degree, and losses in hundredths of a percent.
+data PlainCurve {
+  file: Text,
+  material: Text,
+  onsets: List<Int>,
+  losses: List<Int>,
+  from: Int,
+  to: Int,
+  other: Int,
+  gain: Int,
+}
+
+fn PlainCurve.of(file: Str, drawn: Drawn) -> PlainCurve {
+  (degrees, points) = ([0, 1, 100, 101, 250, 251], [0, 1, 200, 201, 202, 401])
+  onsets = drawn.steps.map(step => 3000 + 250 * step.0 + degrees[step.1]).sorted()
+  PlainCurve {
+    file,
+    material: if drawn.is_kaolin { "Kaolin" } else { "Gypsum" },
+    onsets,
+    losses: drawn.steps.map(step => 100 + points[step.2]),
+    from: (onsets.first() else 3500) - 250 * drawn.lead,
+    to: (onsets.last() else 3500) + 250 * drawn.lag,
+    other: points[drawn.other],
+    gain: points[drawn.gain],
+  }
+}
+
+// Each onset and loss is off by a little, which the Steps table rounds away.
+fn PlainCurve.measured(self) -> Measured {
+  steps = List.filled_by(@onsets.size, at => Step {
+    onset: Degrees(0.1) * @onsets[at] - 0.05,
+    end: Degrees(0.1) * @onsets[at] - 0.05,
+    loss: Amount(0.001) * @losses[at] + 0.0002,
+  })
+
+  Measured {
+    material: @material,
+    coolest: Degrees(0.1) * @from,
+    hottest: Degrees(0.1) * @to,
+    starting_mass: 10,
+    total_loss: Amount(0.001) * (@losses.sum() + @other) + 0.0009,
+    largest_gain: Amount(0.001) * @gain + 0.0009,
+    steps,
+  }
+}
+
+fn as_degrees(units: Int) -> Text { "{units / 10}.{units % 10}" }
+
+fn as_percent(units: Int) -> Text { "{units / 100}.{(units % 100).zero_pad(2)}" }
+
+// The least value that half of them are no higher than.
+fn plain_median(values: [Int]) -> Int {
+  values.filter(value => 2 * values.count(other => other <= value) >= values.size).min()
+    else panic("there are some")
+}
+
+fn plain_spread(values: [Int], average: Int, show: fn(Int) -> Text) -> Text {
+  sorted = values.sorted()
+  "{show(average)} {show(sorted[0])} {show(sorted[sorted.size - 1])}"
+}
+
+fn plain_losses(group: [PlainStep], curves: [PlainCurve]) -> List<Int> {
+  group.map(step => curves[step.curve].losses[step.number - 1])
+}
+
+// `curves` are all of one material's.
+fn plain_summary(curves: [PlainCurve]) -> List<Text> {
+  material = curves.first()?.material else return []
+  var rows = List<Text>()
+  for index, group in plain_groups.groups_of(curves.map(each => each.onsets), 250) {
+    onsets = plain_spread(group.map(step => step.onset), plain_groups.average_of(group), as_degrees)
+    losses = plain_losses(group, curves)
+    lost = plain_spread(losses, losses.sum() / losses.size, as_percent)
+    rows.push("{material} {index + 1} {group.size} {onsets} {lost}")
+  }
+
+  others = curves.map(each => each.other)
+  rows + [
+    "{material} other {curves.size} {plain_spread(others, others.sum() / others.size, as_percent)}",
+  ]
+}
+
+fn plain_reasons(own: PlainCurve, curves: [PlainCurve]) -> List<Text> {
+  var reasons = List<Text>()
+  for group in plain_groups.groups_of(curves.map(each => each.onsets), 250) {
+    average = plain_groups.average_of(group)
+    having = group.map(step => curves[step.curve].file)
+    lacking = curves.filter(each => not having.has(each.file) and each.from <= average <= each.to)
+    is_extra = having.size < lacking.size
+    if lacking.has(own) and not is_extra { reasons.push("no step near {as_degrees(average)} °C") }
+
+    step = group.first_where(step => curves[step.curve].file == own.file) else continue
+    (onset, usual_onset) = (step.onset, plain_median(group.map(each => each.onset)))
+    (loss, usual_loss) = (own.losses[step.number - 1], plain_median(plain_losses(group, curves)))
+    if is_extra { reasons.push("extra step at {as_degrees(onset)} °C") }
+    if not is_extra and (onset - usual_onset).abs() > 100 {
+      reasons.push(
+        "step {step.number} starts at {as_degrees(onset)} °C, usually {as_degrees(usual_onset)} °C"
+      )
+    }
+
+    if not is_extra and (loss - usual_loss).abs() > 200 {
+      reasons.push(
+        "step {step.number} loses {as_percent(loss)}%, usually {as_percent(usual_loss)}%"
+      )
+    }
+  }
+
+  usual = plain_median(curves.map(each => each.other))
+  if (own.other - usual).abs() > 200 {
+    reasons.push("loses {as_percent(own.other)}% in no step, usually {as_percent(usual)}%")
+  }
+
+  if own.gain > 200 { reasons.push("gains {as_percent(own.gain)}%") }
+  reasons.map(reason => "{own.file} {reason}")
+}
+
+// Returns the rows of one of the tables, with one space between their words.
+fn rows_of(title: Str, tables: Str) -> List<Text> {
+  lines = tables.cut_text("{title}\n").1 else return []
+  lines.cut_text("\n\n").0.lines()[1..].map(line => line.words().list().join(" "))
+}
+
+test "the summary and the curves to check agree with a plain model's, in any order of arrival" (
+  drawn: List<Drawn>,
+  seed: u32,
+) {
+  curves = List.filled_by(drawn.size, at => PlainCurve.of("run-{at}", drawn[at]))
+  var arrivals = copy curves, rng = random.new(seed), tallies = Tallies()
+  rng.shuffle(edit arrivals)
+  for each in arrivals { tallies.add_curve(each.material, each.measured().steps) }
+
+  outcomes = curves.map(each => (each.file, Outcome.measured(each.measured())))
+  tables = final_tables(outcomes, tallies, 25.0)
+  expect rows_of("Summary", tables) == ["Gypsum", "Kaolin"].flat_map(
+    name => plain_summary(curves.filter(each => each.material == name))
+  )
+  expect rows_of("To check", tables) == curves.flat_map(
+    own => plain_reasons(own, curves.filter(each => each.material == own.material))
+  )
 }
