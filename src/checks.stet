@@ -21,6 +21,12 @@ const max_gain = 200
 // Returns the reasons in the order that they're listed. `material` is the summary of the curve's
 // own.
 pub fn reasons(curve: PrintedCurve, material: Summary) -> List<Reason> {
+  // A run is never said to lack a step at a temperature that it didn't go through.
+  claim every reason in result { is_within_run(reason, curve) }
+
+  // However usual its steps are, a gain that could have hidden one is listed.
+  claim if curve.gain > 200 { result.has(:gains(curve.gain)) }
+
   var found = List<Reason>()
   for each in material.groups { add_group_reasons(edit found, curve, each) }
 
@@ -31,6 +37,11 @@ pub fn reasons(curve: PrintedCurve, material: Summary) -> List<Reason> {
 
   if curve.gain > max_gain { found.push(:gains(curve.gain)) }
   found
+}
+
+spec fn is_within_run(reason: Reason, curve: PrintedCurve) -> Bool {
+  :no_step(onset) = reason else return true
+  curve.coolest.units <= onset.units * 100_000_000 <= curve.hottest.units
 }
 
 fn add_group_reasons(edit found: List<Reason>, curve: PrintedCurve, usual: GroupSummary) {

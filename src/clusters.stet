@@ -1,5 +1,7 @@
 // Keeps a material's steps sorted, in clusters that share an onset and a step number. Onsets repeat
 // from run to run, so there are far fewer clusters to go through than steps.
+part proofs/clusters
+
 import ./curve { Temperature }
 
 // Steps are matched by their onsets as they're printed, so that it can be checked by hand.
@@ -7,6 +9,9 @@ pub type Tenths = Decimal(1)
 pub type Onset = Tenths where -273.2 <= it <= 1_000_000
 
 pub fn rounded(temperature: Temperature) -> Onset {
+  // It's the nearest tenth of a degree.
+  claim 2 * (result.units * 100_000_000 - temperature.units).abs() <= 100_000_000
+
   Tenths.from_decimal(temperature, :half_up) else panic("fewer places always fit")
 }
 
@@ -24,6 +29,7 @@ pub fn Span.has(self, place: Place) -> Bool { @first <= place and place <= @last
 // them in their own curves. Both are sorted, so they don't depend on which curve arrived first.
 pub data Cluster { place: Place, size: Int = 0, previous: List<Onset> = [], next: List<Onset> = [] }
 
+// No two clusters share a place, and none is empty.
 pub spec fn is_in_order(clusters: [Cluster]) -> Bool {
   (every j in 0..clusters.size {
     every i in 0..j { clusters[i].place < clusters[j].place }
@@ -35,7 +41,9 @@ pub spec fn is_in_order(clusters: [Cluster]) -> Bool {
 
 pub spec fn rises(onsets: [Onset]) -> Bool { onsets.sorted((a, b) => a < b) }
 
-// Something that can be counted in one curve, or in the clusters of many.
+// Something that claims add up over steps: how many are in a span, the sum of those ones' onsets,
+// or how many at a place have a step at some onset just before or after them in their curve.
+// Clusters hold just some curves' steps if every measure is the same for both.
 pub type Measure =
   | steps_in(Span)
   | tenths_in(Span)
@@ -76,27 +84,72 @@ pub spec fn of_step_at(measure: Measure, onsets: [Onset], at: Int) -> Int {
 
 // Adds one curve's steps.
 pub fn add_curve(edit clusters: List<Cluster>, onsets: [Onset]) {
+  proved require is_in_order(clusters)
+  claim is_in_order(clusters)
+  claim every measure: Measure {
+    of_clusters(measure, clusters) == of_clusters(measure, old clusters) + of_curve(measure, onsets)
+  }
+
   for at, onset in onsets {
+    invariant is_in_order(clusters)
+    invariant every measure: Measure {
+      of_clusters(measure, clusters)
+        == of_clusters(measure, old clusters)
+          + range_list(0, at).sum(i => of_step_at(measure, onsets, i))
+    }
+
     add_step(edit clusters, Place { onset, number: at + 1 }, onsets.get(at - 1), onsets.get(at + 1))
   }
 }
 
 fn add_step(edit clusters: List<Cluster>, place: Place, previous: Onset?, next: Onset?) {
+  proved require is_in_order(clusters)
+  claim is_in_order(clusters)
+  claim every measure: Measure {
+    of_clusters(measure, clusters)
+      == of_clusters(measure, old clusters) + of_step(measure, place, previous, next)
+  }
+
   at = clusters.partition_point(cluster => cluster.place < place)
   if at == clusters.size or clusters[at].place != place { clusters.insert(at, Cluster { place }) }
 
-  edit cluster = clusters[at]
-  cluster.size += 1
-  if previous is some(onset) { insert_sorted(edit cluster.previous, onset) }
-  if next is some(onset) { insert_sorted(edit cluster.next, onset) }
+  clusters[at].add(previous, next)
+}
+
+fn Cluster.add(edit self, previous: Onset?, next: Onset?) {
+  proved require rises(@previous) and rises(@next)
+  claim rises(@previous) and rises(@next) and @place == old @place and @size == old @size + 1
+  claim every measure: Measure {
+    of_cluster(measure, self)
+      == of_cluster(measure, old self) + of_step(measure, @place, previous, next)
+  }
+
+  @size += 1
+  if previous is some(onset) { insert_sorted(edit @previous, onset) }
+  if next is some(onset) { insert_sorted(edit @next, onset) }
 }
 
 fn insert_sorted(edit onsets: List<Onset>, onset: Onset) {
+  proved require rises(onsets)
+  claim rises(onsets)
+  claim every other: Onset {
+    onsets.count_of(other) == (old onsets).count_of(other) + Int(other == onset)
+  }
+
   onsets.insert(onsets.partition_point(other => other <= onset), onset)
+}
+
+// None of the cluster's curves has another step until after `last`.
+pub spec fn leaves_by(cluster: Cluster, last: Place) -> Bool {
+  every onset in cluster.next {
+    last.onset < onset or (last.onset == onset and last.number <= cluster.place.number)
+  }
 }
 
 // Returns how many of this cluster's curves have their next step at `last` or before it.
 pub fn Cluster.count_next_up_to(self, last: Place) -> Size {
+  claim if rises(@next) and result == 0 { leaves_by(self, last) }
+
   count_leading(@next, onset => Place { onset, number: @place.number + 1 } <= last)
 }
 

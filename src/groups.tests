@@ -1,3 +1,4 @@
+import ./clusters { Onset }
 import ./plain_groups
 
 fn groups_of(curves: [List<Onset>], max_gap: MaxGap = 25.0) -> List<Group> {

@@ -1,7 +1,7 @@
 // What's been found so far for each material. A tally only changes by gaining a whole curve.
 part proofs/tally
 
-import ./clusters { Cluster, Measure, Onset, is_in_order, of_clusters, of_curve }
+import ./clusters { Cluster, Measure, Onset, Place, Span, is_in_order, of_clusters, of_curve }
 import ./groups { Group, MaxGap }
 import ./steps { Step }
 
@@ -16,6 +16,9 @@ pub type Tally {
 pub data Grouped { curves: Int, steps: Int, groups: List<Group> }
 
 pub fn Tally.grouped(self, max_gap: MaxGap) -> Grouped {
+  claim result.curves == @curves and result.steps == @steps
+  claim groups.are_groups_of(result.groups, @clusters)
+
   Grouped { curves: @curves, steps: @steps, groups: groups.find(@clusters, max_gap) }
 }
 
@@ -87,6 +90,7 @@ pub fn Tallies.tally_of(self, material: Str) -> Tally { @by_material.get(materia
 // This is for each run's line, so it doesn't copy the tally.
 pub fn Tallies.grouped(self, material: Str, max_gap: MaxGap) -> Grouped {
   claim result == @tally_of(material).grouped(max_gap)
+  claim groups.are_groups_of(result.groups, @tally_of(material).clusters)
 
   tally = @by_material.get(material) else return Tally {}.grouped(max_gap)
   tally.grouped(max_gap)
@@ -117,6 +121,74 @@ pub fn Tallies.add_curve(edit self, material: Str, found: [Step]) {
   @by_material.get_or_insert(material, Tally {}).add_curve(found)
   @added = proof_only(@added + [curve])
   proof stays_a_tally(before, curves_of(earlier, material), curve, @by_material[material])
+}
+
+// Whether the curve has a step at this index, and it's in the group.
+spec fn has_step(group: Group, curve: Added, at: Size) -> Bool {
+  onsets_of(curve.steps).get(at) is some(onset) and group.span.has(Place { onset, number: at + 1 })
+}
+
+// Every counted step is in exactly one of its own material's groups.
+pub proof fn step_is_in_one_group(tallies: Tallies, curve: Added, max_gap: MaxGap, found: [Group]) {
+  require tallies.added.has(curve)
+  require tallies.grouped(curve.material, max_gap) returns _
+  require tallies.grouped(curve.material, max_gap).groups == found
+  claim every at in 0..curve.steps.size {
+    found.count(group => has_step(group, curve, at)) == 1
+  } by {
+    in_one_group(
+      tallies.tally_of(curve.material),
+      curves_of(tallies.added, curve.material),
+      found,
+      curve,
+      at,
+    )
+  }
+}
+
+// A curve's later step is in a later group, so no group has two steps of one curve.
+pub proof fn steps_keep_their_order(
+  tallies: Tallies,
+  curve: Added,
+  max_gap: MaxGap,
+  found: [Group],
+  earlier: Size,
+  later: Size,
+) {
+  require tallies.added.has(curve), curve.steps.sorted((a, b) => a.onset < b.onset)
+  require tallies.grouped(curve.material, max_gap) returns _
+  require tallies.grouped(curve.material, max_gap).groups == found
+  require earlier < later < curve.steps.size
+  claim every i, first in found {
+    every j, second in found {
+      if has_step(first, curve, earlier) and has_step(second, curve, later) { i < j }
+    }
+  }
+
+  in_later_group(
+    tallies.tally_of(curve.material),
+    curves_of(tallies.added, curve.material),
+    found,
+    curve,
+    earlier,
+    later,
+  )
+}
+
+// A group's size and average are those of its own material's steps in its span, and of no others.
+pub proof fn groups_sum_up_their_steps(tallies: Tallies, material: Text, max_gap: MaxGap) {
+  curves = curves_of(tallies.added, material)
+  claim if tallies.grouped(material, max_gap) returns tally {
+    every group in tally.groups {
+      groups.sums_up(
+        group,
+        of_curves(:steps_in(group.span), curves),
+        of_curves(:tenths_in(group.span), curves),
+      )
+    }
+  }
+
+  prove is_tally_of(tallies.tally_of(material), curves)
 }
 
 // The tallies don't depend on the order that the curves arrived in.
