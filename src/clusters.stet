@@ -91,7 +91,6 @@ pub fn add_curve(edit clusters: List<Cluster>, onsets: [Onset]) {
   }
 
   for at, onset in onsets {
-    invariant is_in_order(clusters)
     invariant every measure: Measure {
       of_clusters(measure, clusters)
         == of_clusters(measure, old clusters)

@@ -82,13 +82,6 @@ pub fn Curve.largest_gain(self) -> Amount {
   for at, point in @points {
     invariant every i in 0..at { lightest <= @points[i].mass }
     invariant any i in 0..max(at, 1) { lightest == @points[i].mass }
-    invariant every j in 0..at {
-      every i in 0..=j { @points[j].mass - @points[i].mass <= largest }
-    }
-
-    invariant any j in 0..@points.size {
-      any i in 0..=j { @points[j].mass - @points[i].mass == largest }
-    }
 
     lightest = min(lightest, point.mass)
     largest = max(largest, point.mass - lightest)

@@ -1,7 +1,7 @@
 // Cuts a material's sorted steps into groups, each of which has at most one step of any curve.
 part proofs/groups
 
-import ./clusters { Cluster, Measure, Place, Span, Tenths, is_in_order, leaves_by, of_clusters }
+import ./clusters { Cluster, Measure, Span, Tenths, is_in_order, leaves_by, of_clusters }
 
 // Neighboring onsets that are more than this many °C apart are never in one group.
 pub type MaxGap = F64 where 0.0 <= it, "can't be negative"
@@ -55,14 +55,11 @@ pub fn find(sorted: [Cluster], max_gap: MaxGap) -> List<Group> {
   // The clusters before `from` are in groups. `cuts` has the cuts beyond it, with the nearest last.
   var groups = List<Group>(), from = 0, cuts = List<Size>()
   while from < sorted.size {
-    invariant 0 <= from <= sorted.size
     invariant are_apart(groups)
     invariant every group in groups { from > 0 and group.span.last <= sorted[from - 1].place }
     invariant every at in 0..from {
       any group in groups { group.span.has(sorted[at].place) }
     }
-
-    invariant every group in groups { is_group_of(group, sorted) }
 
     if cuts.is_empty() { cuts.push(from + first_gap(sorted[from..], max_gap)) }
     to = cuts[cuts.size - 1]

@@ -1,4 +1,4 @@
-import ./clusters { Onset }
+import ./clusters { Onset, Place }
 import ./plain_groups
 
 fn groups_of(curves: [List<Onset>], max_gap: MaxGap = 25.0) -> List<Group> {

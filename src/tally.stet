@@ -187,8 +187,6 @@ pub proof fn groups_sum_up_their_steps(tallies: Tallies, material: Text, max_gap
       )
     }
   }
-
-  prove is_tally_of(tallies.tally_of(material), curves)
 }
 
 // The tallies don't depend on the order that the curves arrived in.

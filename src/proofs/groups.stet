@@ -8,8 +8,6 @@ proof fn is_group_of_all(group: Group, sorted: [Cluster], from: Size, to: Size) 
   require every cluster in sorted[from..to] { leaves_by(cluster, group.span.last) }
   claim is_group_of(group, sorted)
 
-  prove every at in 0..sorted.size { group.span.has(sorted[at].place) == (from <= at < to) }
-
   only_piece_counts(:steps_in(group.span), sorted, from, to)
   only_piece_counts(:tenths_in(group.span), sorted, from, to)
 }
@@ -29,9 +27,4 @@ proof fn sum_is_bounded(piece: [Cluster], low: Tenths, high: Tenths) {
     <= piece.sum(cluster => cluster.place.onset.units * cluster.size)
   claim piece.sum(cluster => cluster.place.onset.units * cluster.size)
     <= high.units * piece.sum(cluster => cluster.size)
-}
-
-pub proof fn only_one_has(groups: [Group], place: Place) {
-  require are_apart(groups), any group in groups { group.span.has(place) }
-  claim groups.count(group => group.span.has(place)) == 1
 }

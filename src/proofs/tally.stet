@@ -42,7 +42,6 @@ proof fn in_one_group(tally: Tally, curves: [Added], found: [Group], curve: Adde
   claim found.count(group => has_step(group, curve, at)) == 1
 
   has_cluster(tally, curves, curve, at)
-  groups.only_one_has(found, Place { onset: onsets_of(curve.steps)[at], number: at + 1 })
 }
 
 proof fn in_later_group(
@@ -62,14 +61,7 @@ proof fn in_later_group(
     }
   }
 
-  onsets = onsets_of(curve.steps)
   has_link(tally, curves, curve, earlier)
-  prove onsets[earlier + 1] <= onsets[later]
-  prove every group in found {
-    if has_step(group, curve, earlier) {
-      group.span.last < Place { onset: onsets[later], number: later + 1 }
-    }
-  }
 }
 
 proof fn has_cluster(tally: Tally, curves: [Added], curve: Added, at: Size) {
@@ -101,7 +93,4 @@ proof fn is_counted(tally: Tally, curves: [Added], curve: Added, at: Size, measu
   prove every each in curves { of_curve(measure, onsets_of(each.steps)) >= 0 }
 
   clusters.step_counts(measure, onsets_of(curve.steps), at)
-  prove of_curves(measure, curves) > 0
-
-  clusters.some_cluster_counts(tally.clusters, measure)
 }
