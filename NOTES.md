@@ -58,8 +58,8 @@
   wider than two thirds of the run's range.
 - A curve with no steps still counts in its tally. A rejected run counts in none.
 - A run is also rejected if it can't be read, has no material or two, lacks or repeats the
-  temperature or mass column, has a bad row, never heats up, or starts with no mass. Of a bad row and
-  a fall in temperature, the first in the file is reported. A row that's both is a bad row.
+  temperature or mass column, has a bad row, never heats up, or starts with no mass. Of a bad row
+  and a fall in temperature, the first in the file is reported. A row that's both is a bad row.
 - A bad first or last reading is reported only if there's no other reason, and the first before the
   last. Its 2% is of the first reading as it stands, even if that's the bad one.
 - A link is followed only if it stays inside the folder.
@@ -71,12 +71,10 @@
 - A row needs as many cells as the headings, padding included. A spreadsheet evens out a row that
   was too short or too long, which is then judged by its temperature and mass alone.
 - Printed losses are rounded down, so that they too never add up to more than the printed total.
-- A quoted comment takes in the cells after it, joined by commas.
-- Steps are grouped by their printed onsets, and a run's line groups just the curves counted so far.
-  So a later curve can join two groups, or split one.
+- A later curve can join two groups, or split one, so a run's line can have fewer average onsets
+  than the one before.
 - Whether a run spans a group is judged by its first and last temperatures as they were read, and
   the group's average onset as it's printed.
 - A median includes the curve that's being judged. Of two curves that disagree, the one with the
   higher value is listed.
-- A curve to check still counts everywhere, and doesn't change the exit code.
 - A folder with no runs is an error, with exit code 2.

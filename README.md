@@ -2,7 +2,8 @@
 
 Finds the mass-loss steps in a folder of thermogravimetric (TGA) runs, and tallies them by material.
 The curves are shared among all cores. Each material's tally is printed as its curves finish, and
-at the end come tables of the steps, the materials and the rejected runs.
+at the end come tables of the steps, the materials, a summary, the curves to check and the rejected
+runs.
 
 ## Running it
 
@@ -34,6 +35,17 @@ That prints the following. The first four lines come in the order that the curve
     Calcium oxalate       2      6  155.7 (2), 467.0 (2), 720.8 (2)
     Gypsum                1      1  115.5 (1)
 
+    Summary
+    Material         Group  Curves  Onset °C  Lowest  Highest  % lost  Least   Most
+    Calcium oxalate      1       2     155.7   153.7    157.7   12.29  12.29  12.29
+    Calcium oxalate      2       2     467.0   465.4    468.5   19.18  19.18  19.19
+    Calcium oxalate      3       2     720.8   716.8    724.7   30.07  30.07  30.07
+    Calcium oxalate  other       2                               0.04   0.03   0.05
+    Gypsum               1       1     115.5   115.5    115.5   20.90  20.90  20.90
+    Gypsum           other       1                               0.00   0.00   0.00
+
+    To check: none
+
     Rejected
     File          Reason
     gypsum-2.csv  temperature decreases at index 17 (line 20)
@@ -42,6 +54,7 @@ That prints the following. The first four lines come in the order that the curve
 |-|-|-|
 | `--window DEGREES` | 10 | Smooths over this many °C. Raise it for noisy runs. |
 | `--min-loss PERCENT` | 1 | Ignores steps that lose less of the starting mass. Raise it if noise shows up as steps. |
+| `--match DEGREES` | 25 | Starts a new group where neighboring onsets are more than this many °C apart. |
 | `-j`, `--jobs N` | all | Uses at most N cores. |
 
 It exits with 0 if every run was counted, 1 if any was rejected, 2 if it couldn't start, and 3 if
@@ -106,6 +119,43 @@ late, by up to a quarter of the window, so only compare onsets that were found w
 Noise narrows a step that's broad and shallow. With 0.05% of noise, the onset of a 5% step that's
 200 °C wide comes about 20 °C late by default, and about right at `--window 40`.
 
+## Groups, and curves to check
+
+These work from onsets and percentages as the Steps table prints them. Average onsets round half up
+to tenths, and percentages down to hundredths. The median of an even count is the lower middle
+value.
+
+A material's steps are sorted by onset, then by step number, and those that tie on both stay
+together. The list is cut wherever neighboring onsets are more than `--match` apart. While a piece
+has two steps of one curve, it's cut where the most curves have steps of that piece on both sides.
+On a tie, that's at the widest gap, and then the coolest. The pieces are the material's *groups*,
+coolest first, and the average onsets are theirs. A run's line groups just the curves counted so
+far.
+
+Close steps whose onsets overlap between runs make extra groups. One run with steps at 300 and
+310 °C, and another at 312 and 322, give three groups, and the middle one mixes a second step with a
+first. Overlap takes time too. Five thousand runs of one material take under a second if their steps
+are well apart, and about 15 seconds if each has ten steps at random temperatures.
+
+**Summary** has a row for each group, with its average, lowest and highest onset, and its average,
+least and most % lost. The row `other` is for the loss in no step, over all the material's curves.
+That's a curve's total % less its steps'.
+
+**To check** has a row for each reason to open a curve. Such a curve still counts everywhere, and
+doesn't change the exit code. A curve *lacks* a group if it has no step in it, though its run's
+temperatures, ends included, span the group's average onset.
+
+| Reason | When |
+|-|-|
+| `extra step at 60.0 °C` | Fewer curves have this step's group than lack it. Such a group gives no other reason. |
+| `no step near 160.7 °C` | It lacks the group with this average onset. |
+| `step 2 starts at 310.5 °C, usually 300.0 °C` | That's more than 10 °C from its group's median. |
+| `step 2 loses 37.90%, usually 40.00%` | That's more than 2 points from its group's median. |
+| `loses 30.00% in no step, usually 0.00%` | That's more than 2 points from its material's median. |
+| `gains 3.00%` | Its largest rise from one reading to any later one, with spikes left out, is over 2.00% of the starting mass. A gain can shrink or hide steps. |
+
+Step numbers are the curve's own. A file's reasons go group by group, with the last two at the end.
+
 ## What's proved, and what's only tested
 
 Proved, for every input:
@@ -122,8 +172,15 @@ Proved, for every input:
   Which readings count as spikes, that a run's steps are found in what's left, and the rejection of
   a bad first or last reading, are only tested.
 - **Tallies.** A material's tally counts just the curves that were added for it, each one whole: its
-  curves, its steps and the sums of its onsets. Each average is the mean of its onsets, to nine
-  decimal places, and lies between the lowest and the highest of them.
+  curves, its steps and their onsets.
+- **Groups.** Every counted step is in exactly one group of its own material. A curve's steps fall
+  into groups in their own order, so no group has two of them. A group's count is that of its steps,
+  and its average is the mean of their printed onsets, to the nearest tenth. Cutting in more places
+  would keep those rules too, so where the cuts go is only tested.
+- **Curves to check.** A curve's gain is its largest rise from one reading to a later one. The
+  reasons that are found for a curve always include a gain of over 2.00%, and never a missing step
+  at a temperature outside its run. Turning a gain into a percentage is only tested, as are the
+  other rules for the reasons.
 - **Every run counts once.** In whatever order the tasks run, each run in the list gets one outcome.
   Either it's added once, under the material that was read for it and with the steps found in its
   curve, or it couldn't be read or parsed, and is rejected with a reason and not added. Making the
@@ -145,7 +202,9 @@ Only tested:
 - That a run reads the same once a spreadsheet has saved it. That's tried on generated files with
   padding and quotes, but not with a real spreadsheet.
 - What's printed, its rounding, the options and the exit codes. The final tables are compared with a
-  plain model's, on generated folders.
+  plain model's, on generated folders and curves. That includes where the groups are cut, the
+  Summary's losses and ranges, and To check.
 - That the runs really are shared among as many cores as `--jobs` allows, and that each printed
   tally has whole curves and is newer than the last. That's simulated with stalled files, many
-  orders and disk faults, and run on real cores with a thousand runs.
+  orders and disk faults, and run on real cores with a thousand runs, and with five thousand of one
+  material.
