@@ -1,27 +1,35 @@
 # Notes
 
 ## Open questions
-- **Which way is "half up" below 0 °C?** An average onset of -10.05 °C is taken to be -10.1, away
-  from zero, since that's how the Steps table rounds.
+- **Should a fall in temperature outside `--from` and `--to` reject a run?** It does, by rule 3,
+  just as a bad row there does. So a run that ends by cooling down is rejected even with `--to`.
 
 ## Rules that must always hold
 1. The steps of a curve are listed in order of temperature, and never overlap.
 2. The steps of a curve never lose more between them than the curve lost in all.
 3. A curve whose temperature ever falls is rejected, and I'm told the first point where it does,
-   unless a bad row comes first.
+   unless a bad row comes first. That holds outside `--from` and `--to` too.
 4. A tally never counts half a curve. Its curves, steps and groups change together, so each line
    reflects whole curves.
 5. Every run is either counted once, under its own material, or listed as rejected with a reason.
 6. All the final tables are the same in whatever order the curves finish.
-7. Leaving a reading out never hides a fall in temperature, moves its index, or changes the total
+7. Leaving a spike out never hides a fall in temperature, moves its index, or changes the total
    loss.
 8. A run saved again by a spreadsheet, with padding commas and quoted comments, gives the same
    answers.
 9. Every counted step is in exactly one group of its own material, and no group has two steps of one
    curve.
 10. A curve's steps fall into groups in their own order.
+11. No step starts before `--from`, or ends after `--to`.
+12. With neither option, a run is measured from all of its readings.
 
 ## Other rules
+- With `--from` or `--to`, a run's start, end, first and last readings, starting mass and range are
+  those of its readings between the two, both ends included. Indexes and lines are still the file's.
+- A run that heats, but has fewer than two different temperatures in the range, is rejected for
+  that. A bad row or a fall in temperature is reported ahead of it, and a bad first mass after it.
+- Onsets and ends are printed to the nearest tenth, and below 0 °C a half rounds away from zero. So
+  with `--from 150.04`, a step that starts right there is printed as 150.0.
 - A curve's total loss is its first mass less its last. The steps count only mass that lies between
   those two, so a curve that goes from 100 to 80 and back up to 90 has a step of 10, and one that
   ends heavier than it began has none.
@@ -64,7 +72,8 @@
   last. Its 2% is of the first reading as it stands, even if that's the bad one.
 - A link is followed only if it stays inside the folder.
 - Numbers are read to nine decimal places, so a smaller fall in temperature isn't seen. Temperatures
-  go from -273.15 to a million, and masses from minus a billion to a billion.
+  go from -273.15 to a million, and masses from minus a billion to a billion. `--from` and `--to`
+  are rounded to nine places too.
 - Material names have to match exactly, apart from spaces around them and commas at their end. So Co
   isn't CO, and an accent that's encoded another way makes another material.
 - Above the headings, a line of commas and spaces is blank. Among the rows, it can have no spaces.
