@@ -11,8 +11,13 @@ pub type Mass = Amount where -1_000_000_000 <= it <= 1_000_000_000
 
 pub data Point { temperature: Temperature, mass: Mass }
 
+// The temperatures to measure, with both ends. By default, that's all that there can be.
+pub data Range { from: Temperature = -273.15, to: Temperature = 1_000_000 }
+
+pub fn Range.has(self, point: Point) -> Bool { @from <= point.temperature <= @to }
+
 // Why some points aren't a curve. `cools` has the index of a point that's colder than the last.
-pub type Fault = cools(Size) | never_heats | no_starting_mass
+pub type Fault = cools(Size) | never_heats | too_few_in_range | no_starting_mass
 
 pub type Curve { pub readonly points: List<Point> }
   claim never_cools(@points)
@@ -31,30 +36,45 @@ spec fn heats(points: [Point]) -> Bool {
   points.size >= 2 and points[0].temperature < points[points.size - 1].temperature
 }
 
+pub spec fn within(points: [Point], range: Range) -> [Point] {
+  points.filter(point => range.from <= point.temperature <= range.to)
+}
+
 pub spec fn first_cools_at(points: [Point], index: Int) -> Bool {
   1 <= index < points.size
     and points[index].temperature < points[index - 1].temperature
     and never_cools(points[..index])
 }
 
-pub fn Curve.new(points: [Point]) -> Curve {
-  // Points that ever cool are rejected for that, with the index of the first fault.
+// Returns the curve of just the points that are in the range.
+pub fn Curve.new(points: [Point], range: Range = Range {}) -> Curve {
+  spec wanted = within(points, range)
+
+  // Points that ever cool are rejected for that, in the range or not, with the index of the first
+  // fault.
   claim if not never_cools(points) { fails Fault.cools(index) and first_cools_at(points, index) }
 
-  // Good points are never rejected, and none of them is dropped or changed.
-  claim succeeds == (never_cools(points) and heats(points) and points[0].mass > 0)
-  claim if succeeds { result.points == points }
+  // Good points are never rejected, and none in the range is dropped or changed.
+  claim succeeds == (never_cools(points) and heats(wanted) and wanted[0].mass > 0)
+  claim if succeeds { result.points == wanted }
+  claim if never_cools(points) and heats(points) and not heats(wanted) {
+    fails Fault.too_few_in_range
+  }
 
   for index in 1..points.size {
     if points[index].temperature < points[index - 1].temperature { fail Fault.cools(index) }
   }
 
-  if points.size < 2 or points[0].temperature >= points[points.size - 1].temperature {
-    fail Fault.never_heats
-  }
+  if not ends_hotter(points) { fail Fault.never_heats }
 
-  if points[0].mass <= 0 { fail Fault.no_starting_mass }
-  Curve { points }
+  inside = points.filter(point => range.has(point))
+  if not ends_hotter(inside) { fail Fault.too_few_in_range }
+  if inside[0].mass <= 0 { fail Fault.no_starting_mass }
+  Curve { points: inside }
+}
+
+fn ends_hotter(points: [Point]) -> Bool {
+  points.size >= 2 and points[0].temperature < points[points.size - 1].temperature
 }
 
 pub fn Curve.first(self) -> Point { @points[0] }

@@ -26,6 +26,20 @@ test "a curve has to start with some mass" {
   expect from_mass_to(each(0, -1), 5) fails :no_starting_mass
 }
 
+test "a range keeps every reading at its ends, and none beyond them" {
+  points = at([19.999999999, 20, 20, 25, 30, 30, 30.000000001])
+  expect Curve(points, Range { from: 20, to: 30 }).points == at([20, 20, 25, 30, 30])
+  expect Curve(at([-273.15, 0, 1_000_000])).points.size == 3
+}
+
+test "a range needs two different temperatures, of a run that heats" {
+  range = Range { from: 20, to: 30 }
+  expect Curve(at([10, 40]), range) fails :too_few_in_range
+  expect Curve(at([10, 20, 40]), range) fails :too_few_in_range
+  expect Curve(at([10, 25, 25, 40]), range) fails :too_few_in_range
+  expect Curve(at([10, 10]), range) fails :never_heats
+}
+
 test "the total loss is the first mass less the last, and never negative" {
   expect from_mass_to(10, 7.5).total_loss() == 2.5
   expect from_mass_to(10, -0.1).total_loss() == 10.1

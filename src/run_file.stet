@@ -5,9 +5,9 @@
 //     25.0,10.02
 import csv
 import unicode
-import ./curve { Amount, Curve, Degrees, Mass, Point, Temperature }
+import ./curve { Amount, Curve, Degrees, Mass, Point, Range, Temperature }
 
-// `curve` has the run's readings, apart from the `left_out` that were spikes.
+// `curve` has the run's readings in the range, apart from the `left_out` that were spikes.
 pub data Run { material: Text, curve: Curve, left_out: Size }
 
 // Lines count from 1, and the index of a point from 0.
@@ -21,6 +21,7 @@ pub type Problem =
   | bad_mass(line: Int)
   | cools(index: Int, line: Int)
   | never_heats
+  | too_few_in_range
   | no_starting_mass
   | first_too_light(line: Int)
   | last_too_heavy(line: Int)
@@ -36,20 +37,21 @@ pub fn Problem.message(self) -> Text {
     :bad_mass(line) => "line {line}: the mass isn't a number from -1e9 to 1e9"
     :cools(index, line) => "temperature decreases at index {index} (line {line})"
     :never_heats => "the temperature never rises"
+    :too_few_in_range => "too few readings in the range"
     :no_starting_mass => "the first mass isn't above zero"
     :first_too_light(line) => "the first reading is too light (line {line})"
     :last_too_heavy(line) => "the last reading is too heavy (line {line})"
   }
 }
 
-pub fn parse(text: Str) -> Run {
+pub fn parse(text: Str, range: Range = Range {}) -> Run {
   (comments, table_text) = split_comments(text.trim_prefix("\u{feff}"))
   material = find_material(comments)
   rows = read_table(table_text, comments.size)
-  measured = check_rows(rows)
+  measured = check_rows(rows, range)
   kept = measured.without_spikes()
-  if kept.starts_too_light() { fail Problem.first_too_light(rows.lines[0]) }
-  if kept.ends_too_heavy() { fail Problem.last_too_heavy(rows.lines[rows.lines.size - 1]) }
+  if kept.starts_too_light() { fail Problem.first_too_light(rows.lines_in(range).0) }
+  if kept.ends_too_heavy() { fail Problem.last_too_heavy(rows.lines_in(range).1) }
   Run { material, curve: kept, left_out: measured.points.size - kept.points.size }
 }
 
@@ -105,8 +107,15 @@ fn trim_name(value: Str) -> Str {
 // they're those above it.
 type Rows { points: List<Point> = [], lines: List<Int> = [], problem: Problem? = none }
 
+// Returns the lines of the first and last readings in the range.
+fn Rows.lines_in(self, range: Range) -> (Int, Int) {
+  first = @points.find_where(point => range.has(point)) else panic("they made a curve")
+  last = @points.find_last_where(point => range.has(point)) else panic("they made a curve")
+  (@lines[first], @lines[last])
+}
+
 // A fall in temperature comes before the table's problem in the file, so it's reported first.
-fn check_rows(rows: Rows) -> Curve {
+fn check_rows(rows: Rows, range: Range) -> Curve {
   claim if not curve.never_cools(rows.points) {
     fails Problem.cools(index, line)
       and curve.first_cools_at(rows.points, index)
@@ -114,12 +123,15 @@ fn check_rows(rows: Rows) -> Curve {
   }
 
   // The rows above a bad one are never taken for the whole run.
-  claim if succeeds { rows.problem is none and result.points == rows.points }
+  claim if succeeds {
+    rows.problem is none and result.points == curve.within(rows.points, range)
+  }
 
-  measured = Curve(rows.points) catch fault {
+  measured = Curve(rows.points, range) catch fault {
     fail match fault {
       :cools(index) => Problem.cools(index, rows.lines[index])
       :never_heats => rows.problem else Problem.never_heats
+      :too_few_in_range => rows.problem else Problem.too_few_in_range
       :no_starting_mass => rows.problem else Problem.no_starting_mass
     }
   }

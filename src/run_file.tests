@@ -295,3 +295,29 @@ test "among the rows, any number of commas is a blank line, but nothing else is"
   expect parse(with_rows("25,10\n{each(",", ",,,,")}\n30,9\n")).curve.points.size == 2
   expect parse(with_rows("25,10\n{each(" ,", "\"\",", "\"# note\",")}\n")) fails :bad_temperature(4)
 }
+
+const middle = Range { from: 100, to: 200 }
+
+test "a fall in temperature or a bad row rejects a run, even outside the range" {
+  expect parse(with_rows("25,10\n24,10\n100,10\n200,9\n"), middle) fails :cools(1, 4)
+  expect parse(with_rows("25,10\n100,10\n99,10\n200,9\n"), middle) fails :cools(2, 5)
+  expect parse(with_rows("25,10\n100,10\n200,9\n300,9\n250,9\n"), middle) fails :cools(4, 7)
+  expect parse(with_rows("25,x\n100,10\n200,9\n"), middle) fails :bad_mass(3)
+  expect parse(with_rows("100,10\n200,9\n300,x\n"), middle) fails :bad_mass(5)
+}
+
+test "too few readings in the range comes after a faulty row, and before a bad first mass" {
+  expect parse(with_rows("25,10\n30,10\n35,x\n"), middle) fails :bad_mass(5)
+  expect parse(with_rows("25,10\n30,10\n29,10\n"), middle) fails :cools(2, 5)
+  expect parse(with_rows("25,0\n100,0\n"), middle) fails :too_few_in_range
+}
+
+test "only the first mass in the range has to be above zero" {
+  expect parse(with_rows("25,0\n100,10\n200,9\n"), middle).curve.total_loss() == 1
+  expect parse(with_rows("25,10\n100,0\n200,9\n"), middle) fails :no_starting_mass
+}
+
+test "a bad reading at an end of the range is no spike, and is reported with the file's line" {
+  expect parse(with_rows("95,10\n\n100,9\n105,10\n200,8\n"), middle) fails :first_too_light(5)
+  expect parse(with_rows("25,10\n100,10\n195,8\n200,9\n205,8\n"), middle) fails :last_too_heavy(6)
+}
