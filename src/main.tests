@@ -242,6 +242,14 @@ test "it doesn't start with an option that's out of range" with scenarios {
     "--match=-0.01",
     "--match=nan",
     "--match=near",
+    "--from=-273.1500000001",
+    "--from=1000000.0000000002",
+    "--from=nan",
+    "--from=dry",
+    "--to=-273.16",
+    "--to=1000001",
+    "--to=inf",
+    "--to=",
   )
   with_tool(() => {
     result = run_command("runs {option}")
@@ -904,5 +912,45 @@ test "a negative --match is refused, even as an argument of its own" with scenar
   with_tool(() => {
     result = run_command("--match -1 runs")
     expect result.exit_code == 2 and result.stdout == "" and result.stderr.contains("--match")
+  })
+}
+
+test "--from has to be below --to" with scenarios {
+  options = each("--from 600 --to 600", "--to 100 --from 600", "--from -10 --to -20")
+  with_tool(() => {
+    expect run_command("{options} runs") == CommandResult {
+      exit_code: 2,
+      stderr: "mass-steps: --from has to be below --to (see --help)\n",
+    }
+  })
+}
+
+test "the widest range changes nothing" with scenarios {
+  options = each("--from -273.15", "--to 1e6", "--from -273.15 --to 1000000")
+  with_tool(() => {
+    write_file("runs/c.csv", run_of("-273.15,11 0,10 999999,9 1e6,8"))
+    result = run_command("runs --jobs 1 {options}")
+    expect result.exit_code == 0 and result == run_command("runs --jobs 1")
+  })
+}
+
+test "either end of the range works alone, even where it leaves nothing" with scenarios {
+  option = each("--from 1000000", "--to -273.15")
+  with_tool(() => {
+    expect rows_of("Rejected", run_command("runs {option}"))
+      == ["a.csv too few readings in the range", "b.csv too few readings in the range"]
+  })
+}
+
+test "an end that's written as it is in the file takes in that reading" with scenarios {
+  (from, to) = each(
+    ("100.1", "600.1"),
+    ("-0.000000001", "999999.999999999"),
+    ("25.300000000000004", "525.2999999999999"),
+  )
+  with_tool(() => {
+    write_file("edge/a", run_of("-50,20 {from},10 {to},9 1e6,1"))
+    expect rows_of("Steps", run_command("edge --from {from} --to {to}"))
+      == ["a M total 1.000 10.00"]
   })
 }

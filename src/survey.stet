@@ -1,6 +1,7 @@
 // Shares a folder's runs among tasks, which add each curve to its material's tally as they finish.
 import cores
 import io
+import ./curve { Range }
 import ./groups { MaxGap }
 import ./report { Measured, Outcome }
 import ./run_file
@@ -25,7 +26,13 @@ fn is_folder(path: Path) -> Bool {
   stat?.kind == :folder
 }
 
-pub fn run(folder: Path, files: [Text], settings: Settings, max_gap: MaxGap) -> Survey {
+pub fn run(
+  folder: Path,
+  files: [Text],
+  range: Range,
+  settings: Settings,
+  max_gap: MaxGap,
+) -> Survey {
   // No run is left out or listed twice.
   claim result.outcomes.map(entry => entry.0) == files
 
@@ -36,10 +43,16 @@ pub fn run(folder: Path, files: [Text], settings: Settings, max_gap: MaxGap) -> 
   claim never uses Board.add_curve except [share_out]
   claim gather.calls.size <= 1 and gather returned result
 
-  with Board = Tallies() { gather(folder, files, settings, max_gap) }
+  with Board = Tallies() { gather(folder, files, range, settings, max_gap) }
 }
 
-fn gather(folder: Path, files: [Text], settings: Settings, max_gap: MaxGap) -> Survey {
+fn gather(
+  folder: Path,
+  files: [Text],
+  range: Range,
+  settings: Settings,
+  max_gap: MaxGap,
+) -> Survey {
   // The tallies that are returned are the board's, once every run is done.
   claim before Board.snapshot() { share_out returned _ }
   claim share_out.calls.size <= 1
@@ -47,13 +60,14 @@ fn gather(folder: Path, files: [Text], settings: Settings, max_gap: MaxGap) -> S
     share_out returned result.outcomes and Board.snapshot returned result.tallies
   }
 
-  outcomes = share_out(folder, files, settings, max_gap)
+  outcomes = share_out(folder, files, range, settings, max_gap)
   Survey { outcomes, tallies: Board.snapshot() }
 }
 
 fn share_out(
   folder: Path,
   files: [Text],
+  range: Range,
   settings: Settings,
   max_gap: MaxGap,
 ) -> List<(Text, Outcome)> {
@@ -69,10 +83,16 @@ fn share_out(
     }
   }
 
-  cores.map(files, file => (file, handle_run(folder, file, settings, max_gap)))
+  cores.map(files, file => (file, handle_run(folder, file, range, settings, max_gap)))
 }
 
-fn handle_run(folder: Path, file: Str, settings: Settings, max_gap: MaxGap) -> Outcome {
+fn handle_run(
+  folder: Path,
+  file: Str,
+  range: Range,
+  settings: Settings,
+  max_gap: MaxGap,
+) -> Outcome {
   // A run is either added once, whole and under its own material, or rejected and not added.
   claim match result {
     :measured(measured) =>
@@ -82,7 +102,7 @@ fn handle_run(folder: Path, file: Str, settings: Settings, max_gap: MaxGap) -> O
 
   claim keeps_rules(result)
 
-  outcome = measure("{folder}/{file}", settings)
+  outcome = measure("{folder}/{file}", range, settings)
   record(file, outcome, max_gap)
   outcome
 }
@@ -97,11 +117,12 @@ spec fn keeps_rules(outcome: Outcome) -> Bool {
   }) and found.sum(step => step.loss) <= measured.total_loss
 }
 
-fn measure(path: Path, settings: Settings) -> Outcome {
+fn measure(path: Path, range: Range, settings: Settings) -> Outcome {
   // What's listed for a run is what was found in that run's own file.
   claim if result is :measured(measured) {
-    any run_file.parse(text) returned parsed {
+    any run_file.parse(text, used) returned parsed {
       read_run(path) returned text
+        and used == range
         and measured.material == parsed.material
         and measured.coolest == parsed.curve.first().temperature
         and measured.hottest == parsed.curve.last().temperature
@@ -119,7 +140,7 @@ fn measure(path: Path, settings: Settings) -> Outcome {
   claim (result is :rejected(_)) == (read_run failed _ or run_file.parse failed _)
 
   text = read_run(path) catch e { return :rejected("can't be read: {e.reason}") }
-  parsed = run_file.parse(text) catch problem { return :rejected(problem.message()) }
+  parsed = run_file.parse(text, range) catch problem { return :rejected(problem.message()) }
   :measured(Measured {
     material: parsed.material,
     coolest: parsed.curve.first().temperature,

@@ -65,8 +65,10 @@ fn has_only_whole_curves() -> Bool {
 
 test "whatever the order or the faults, the tallies only ever hold whole curves" {
   with Board = Tallies() {
-    outcomes =
-      always(has_only_whole_curves, () => simulate(() => share_out("runs", files, usual, 25.0)))
+    outcomes = always(
+      has_only_whole_curves,
+      () => simulate(() => share_out("runs", files, Range {}, usual, 25.0)),
+    )
 
     // A file that couldn't be read is rejected, and every other good one is counted once.
     expect outcomes.map(entry => entry.0) == files
@@ -77,7 +79,7 @@ test "whatever the order or the faults, the tallies only ever hold whole curves"
 }
 
 test "whatever the order, every curve is counted, and the printed tally grows by one each time" {
-  survey = simulate(only: [], () => run("runs", files, usual, 25.0))
+  survey = simulate(only: [], () => run("runs", files, Range {}, usual, 25.0))
   expect is_for(survey.tallies, samples)
   expect survey.outcomes[2].1 == :rejected("temperature decreases at index 2 (line 5)")
 
