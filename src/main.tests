@@ -954,3 +954,259 @@ test "an end that's written as it is in the file takes in that reading" with sce
       == ["a M total 1.000 10.00"]
   })
 }
+
+test "--from puts a damp run's losses on a dry basis" with scenarios {
+  expected = """
+    a.csv: 1 step. Resin so far: 1 curve, 1 step, average onsets 300.0 °C
+    b.csv: 1 step. Resin so far: 2 curves, 2 steps, average onsets 300.0 °C
+    c.csv: 1 step. Resin so far: 3 curves, 3 steps, average onsets 300.0 °C
+
+    Steps
+    File   Material   Step  Onset °C  End °C  Mass lost  % lost
+    a.csv  Resin         1     300.0   320.0      4.000   40.00
+    a.csv  Resin     total                        4.000   40.00
+    b.csv  Resin         1     300.0   320.0     3.6000   40.00
+    b.csv  Resin     total                       3.6000   40.00
+    c.csv  Resin         1     300.0   320.0      4.000   40.00
+    c.csv  Resin     total                        4.000   40.00
+
+    Materials
+    Material  Curves  Steps  Average onsets °C (curves in each)
+    Resin          3      3  300.0 (3)
+
+    Summary
+    Material  Group  Curves  Onset °C  Lowest  Highest  % lost  Least   Most
+    Resin         1       3     300.0   300.0    300.0   40.00  40.00  40.00
+    Resin     other       3                               0.00   0.00   0.00
+
+    To check: none
+
+    Rejected: none
+
+    """
+  runs: List<Text> = [
+    run_of("25,10 150,10 300,10 320,6 650,6", "Resin"),
+    run_of("25,10 60,10 80,9 150,9 300,9 320,5.4 650,5.4", "Resin"),
+    run_of("25,10 150,10 300,10 320,6 650,6", "Resin"),
+  ]
+  expect_unsmoothed(runs, CommandResult { exit_code: 0, stdout: expected }, "--from 150")
+}
+
+test "--to hides a long run's later steps and gains" with scenarios {
+  expected = """
+    a.csv: 1 step. Rubber so far: 1 curve, 1 step, average onsets 300.0 °C
+    b.csv: 1 step. Rubber so far: 2 curves, 2 steps, average onsets 300.0 °C
+    c.csv: 1 step. Rubber so far: 3 curves, 3 steps, average onsets 300.0 °C
+
+    Steps
+    File   Material   Step  Onset °C  End °C  Mass lost  % lost
+    a.csv  Rubber        1     300.0   320.0      4.000   40.00
+    a.csv  Rubber    total                        4.000   40.00
+    b.csv  Rubber        1     300.0   320.0      4.000   40.00
+    b.csv  Rubber    total                        4.000   40.00
+    c.csv  Rubber        1     300.0   320.0      4.000   40.00
+    c.csv  Rubber    total                        4.000   40.00
+
+    Materials
+    Material  Curves  Steps  Average onsets °C (curves in each)
+    Rubber         3      3  300.0 (3)
+
+    Summary
+    Material  Group  Curves  Onset °C  Lowest  Highest  % lost  Least   Most
+    Rubber        1       3     300.0   300.0    300.0   40.00  40.00  40.00
+    Rubber    other       3                               0.00   0.00   0.00
+
+    To check: none
+
+    Rejected: none
+
+    """
+  runs: List<Text> = [
+    run_of("25,10 300,10 320,6 525,6", "Rubber"),
+    run_of("25,10 300,10 320,6 525,6 600,6.5 700,6.5 720,3 1025,3", "Rubber"),
+    run_of("25,10 300,10 320,6 525,6", "Rubber"),
+  ]
+  expect_unsmoothed(runs, CommandResult { exit_code: 0, stdout: expected }, "--to 525")
+}
+
+test "a range takes in every reading at its ends" with scenarios {
+  expected = """
+    a.csv: 1 step. Clay so far: 1 curve, 1 step, average onsets 300.1 °C
+
+    Steps
+    File   Material   Step  Onset °C  End °C  Mass lost  % lost
+    a.csv  Clay          1     300.1   320.1      5.000   25.00
+    a.csv  Clay      total                        6.000   30.00
+
+    Materials
+    Material  Curves  Steps  Average onsets °C (curves in each)
+    Clay           1      1  300.1 (1)
+
+    Summary
+    Material  Group  Curves  Onset °C  Lowest  Highest  % lost  Least   Most
+    Clay          1       1     300.1   300.1    300.1   25.00  25.00  25.00
+    Clay      other       1                               5.00   5.00   5.00
+
+    To check: none
+
+    Rejected: none
+
+    """
+  runs: List<Text> = [
+    run_of("25,30 100,21 100.1,20 300.1,20 320.1,15 600.1,15 600.1,14 600.2,13 900,5", "Clay"),
+  ]
+  expect_unsmoothed(
+    runs,
+    CommandResult { exit_code: 0, stdout: expected },
+    "--from 100.1 --to 600.1",
+  )
+}
+
+test "a run spans a group only if its readings in the range do" with scenarios {
+  expected = """
+    a.csv: 1 step. Resin so far: 1 curve, 1 step, average onsets 300.0 °C
+    b.csv: 1 step. Resin so far: 2 curves, 2 steps, average onsets 300.0 °C
+    c.csv: 0 steps. Resin so far: 3 curves, 2 steps, average onsets 300.0 °C
+    d.csv: 0 steps. Resin so far: 4 curves, 2 steps, average onsets 300.0 °C
+
+    Steps
+    File   Material   Step  Onset °C  End °C  Mass lost  % lost
+    a.csv  Resin         1     300.0   320.0      4.000   40.00
+    a.csv  Resin     total                        4.000   40.00
+    b.csv  Resin         1     300.0   320.0      4.000   40.00
+    b.csv  Resin     total                        4.000   40.00
+    c.csv  Resin     total                       0.0000    0.00
+    d.csv  Resin     total                        0.000    0.00
+
+    Materials
+    Material  Curves  Steps  Average onsets °C (curves in each)
+    Resin          4      2  300.0 (2)
+
+    Summary
+    Material  Group  Curves  Onset °C  Lowest  Highest  % lost  Least   Most
+    Resin         1       2     300.0   300.0    300.0   40.00  40.00  40.00
+    Resin     other       4                               0.00   0.00   0.00
+
+    To check
+    File   Reason
+    d.csv  no step near 300.0 °C
+
+    Rejected: none
+
+    """
+  runs: List<Text> = [
+    run_of("25,10 150,10 300,10 320,6 650,6", "Resin"),
+    run_of("25,10 150,10 300,10 320,6 650,6", "Resin"),
+    run_of("25,10 350,6 650,6", "Resin"),
+    run_of("25,10 150,10 650,10", "Resin"),
+  ]
+  expect_unsmoothed(runs, CommandResult { exit_code: 0, stdout: expected }, "--from 150")
+}
+
+test "a run that heats needs two different temperatures in the range" with scenarios {
+  expected = """
+    a.csv: 1 step. Resin so far: 1 curve, 1 step, average onsets 300.0 °C
+    b.csv: rejected: too few readings in the range
+    c.csv: rejected: too few readings in the range
+    d.csv: rejected: the temperature never rises
+
+    Steps
+    File   Material   Step  Onset °C  End °C  Mass lost  % lost
+    a.csv  Resin         1     300.0   320.0      4.000   40.00
+    a.csv  Resin     total                        4.000   40.00
+
+    Materials
+    Material  Curves  Steps  Average onsets °C (curves in each)
+    Resin          1      1  300.0 (1)
+
+    Summary
+    Material  Group  Curves  Onset °C  Lowest  Highest  % lost  Least   Most
+    Resin         1       1     300.0   300.0    300.0   40.00  40.00  40.00
+    Resin     other       1                               0.00   0.00   0.00
+
+    To check: none
+
+    Rejected
+    File   Reason
+    b.csv  too few readings in the range
+    c.csv  too few readings in the range
+    d.csv  the temperature never rises
+
+    """
+  runs: List<Text> = [
+    run_of("25,10 150,10 300,10 320,6 650,6", "Resin"),
+    run_of("25,10 140,9", "Resin"),
+    run_of("25,10 150,10 150,9 700,5", "Resin"),
+    run_of("25,10 25,9", "Resin"),
+  ]
+  expect_unsmoothed(runs, CommandResult { exit_code: 1, stdout: expected }, "--from 150 --to 650")
+}
+
+test "spikes and bad ends are judged in the range, and bad rows anywhere" with scenarios {
+  expected = """
+    a.csv: 1 step, 1 reading left out. Resin so far: 1 curve, 1 step, average onsets 300.0 °C
+    b.csv: rejected: the first reading is too light (line 5)
+    c.csv: rejected: line 8: the mass isn't a number from -1e9 to 1e9
+
+    Steps
+    File   Material   Step  Onset °C  End °C  Mass lost  % lost
+    a.csv  Resin         1     300.0   320.0      4.000   40.00
+    a.csv  Resin     total                        4.000   40.00
+
+    Materials
+    Material  Curves  Steps  Average onsets °C (curves in each)
+    Resin          1      1  300.0 (1)
+
+    Summary
+    Material  Group  Curves  Onset °C  Lowest  Highest  % lost  Least   Most
+    Resin         1       1     300.0   300.0    300.0   40.00  40.00  40.00
+    Resin     other       1                               0.00   0.00   0.00
+
+    To check: none
+
+    Rejected
+    File   Reason
+    b.csv  the first reading is too light (line 5)
+    c.csv  line 8: the mass isn't a number from -1e9 to 1e9
+
+    """
+  runs: List<Text> = [
+    run_of("25,0 30,10 35,20 40,10 150,10 195,10 200,1 205,10 300,10 320,6 650,6 655,9", "Resin"),
+    run_of("25,10 100,10 150,9 155,10 300,10 320,6 650,6", "Resin"),
+    run_of("25,10 150,10 300,10 320,6 650,6 700,over", "Resin"),
+  ]
+  expect_unsmoothed(runs, CommandResult { exit_code: 1, stdout: expected }, "--from 150 --to 650")
+}
+
+test "a range may start below zero, where a half rounds away from zero" with scenarios {
+  expected = """
+    a.csv: 1 step. Ice so far: 1 curve, 1 step, average onsets -10.0 °C
+    b.csv: 1 step. Ice so far: 2 curves, 2 steps, average onsets -10.1 °C
+
+    Steps
+    File   Material   Step  Onset °C  End °C  Mass lost  % lost
+    a.csv  Ice           1     -10.0    10.0      2.000   20.00
+    a.csv  Ice       total                        2.000   20.00
+    b.csv  Ice           1     -10.1     9.9      2.000   20.00
+    b.csv  Ice       total                        2.000   20.00
+
+    Materials
+    Material  Curves  Steps  Average onsets °C (curves in each)
+    Ice            2      2  -10.1 (2)
+
+    Summary
+    Material  Group  Curves  Onset °C  Lowest  Highest  % lost  Least   Most
+    Ice           1       2     -10.1   -10.1    -10.0   20.00  20.00  20.00
+    Ice       other       2                               0.00   0.00   0.00
+
+    To check: none
+
+    Rejected: none
+
+    """
+  runs: List<Text> = [
+    run_of("-100,11 -50,10 -10,10 10,8 50,8", "Ice"),
+    run_of("-100,12 -50,10 -10.1,10 9.9,8 50,8", "Ice"),
+  ]
+  expect_unsmoothed(runs, CommandResult { exit_code: 0, stdout: expected }, "--from -50")
+}
