@@ -1210,3 +1210,57 @@ test "a range may start below zero, where a half rounds away from zero" with sce
   ]
   expect_unsmoothed(runs, CommandResult { exit_code: 0, stdout: expected }, "--from -50")
 }
+
+// The next reading is `rise` tens of °C hotter, or fives if it's close, and `lost` tenths of a mg
+// lighter. This one is off by `fault` mg.
+data Reading { rise: Few, is_close: Bool, lost: Few, fault: Glitch? }
+type Few = Int where 0 <= it <= 4
+type Glitch = Int where -12 <= it <= 12
+type Runs = List<List<Reading>> where 1 <= it.size <= 3
+
+// This is in fives of °C, so that readings often fall just on an end of the range.
+type Fives = Int where -12 <= it <= 40
+
+// Returns the temperature and the text of each row of a run that heats up from -50 °C.
+fn rows_from(readings: [Reading]) -> List<(Int, Text)> {
+  var rows = List<(Int, Text)>(), temperature = -50, mass = Amount(10)
+  for reading in readings {
+    rows.push((temperature, "{temperature},{mass + Amount(reading.fault else 0)}"))
+    temperature += reading.rise * if reading.is_close { 5 } else { 10 }
+    mass -= Amount(0.1) * reading.lost
+  }
+
+  rows + [(temperature, "{temperature},{mass}"), (temperature + 5, "{temperature + 5},{mass}")]
+}
+
+test "a range gives the same answers as cutting the other rows out of every file" (
+  runs: Runs,
+  from: Fives?,
+  to: Fives?,
+) with scenarios {
+  var options = ""
+  if from is some(fives) { options += " --from {5 * fives}" }
+  if to is some(fives) { options += " --to {5 * fives}" }
+  (low, high) = (5 * (from else -50), 5 * (to else 200_000))
+
+  with_tool(() => {
+    for index, readings in runs {
+      rows = rows_from(readings)
+      write_file("whole/{index}", run_of(rows.map(row => row.1).join(" ")))
+
+      // A row that's cut leaves a blank line, so the others keep their numbers.
+      kept = rows.map(row => if low <= row.0 <= high { row.1 } else { "" })
+      write_file("cut/{index}", run_of(kept.join(" ")))
+    }
+
+    result = run_command("whole --jobs 1{options}")
+    if low >= high {
+      expect result.exit_code == 2 and result.stdout == ""
+      return
+    }
+
+    by_hand = run_command("cut --jobs 1")
+    stdout = by_hand.stdout.replace("the temperature never rises", "too few readings in the range")
+    expect result == CommandResult { ..by_hand, stdout }
+  })
+}

@@ -39,3 +39,9 @@ awk '/ so far: / { lines++; if ($7 != ++curves[$4] || $9 != 2 * $7) { print "wro
 awk 'function near(a, b) { return a - b < 0.5 && b - a < 0.5 }
   /^M[0-4] / && near($4, 180 + 10 * substr($1, 2)) && near($6, 670) { right++ }
   END { exit right != 5 }' together_tables || { tail -9 together_tables; exit 1; }
+
+# A range that starts after the first step leaves only the second, which is 3 mg of the 8 left.
+STET_CORES=4 "$PROGRAM" runs --from 400 --to 900 > ranged
+sed -n '/^Summary$/,/^$/p' ranged |
+  awk '$2 ~ /^[0-9]+$/ { groups++; if (($4 - 670) ^ 2 < 0.25 && ($7 - 37.5) ^ 2 < 0.01) curves += $3 }
+    END { exit groups != 5 || curves != 1001 }' || { tail -20 ranged; exit 1; }
