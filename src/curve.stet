@@ -61,6 +61,13 @@ pub fn Curve.new(points: [Point], range: Range = Range {}) -> Curve {
     fails Fault.too_few_in_range
   }
 
+  // The default range leaves out nothing.
+  claim if range == Range {} {
+    succeeds == (never_cools(points) and heats(points) and points[0].mass > 0)
+  }
+
+  claim if succeeds and range == Range {} { result.points == points }
+
   for index in 1..points.size {
     if points[index].temperature < points[index - 1].temperature { fail Fault.cools(index) }
   }

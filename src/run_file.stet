@@ -45,6 +45,10 @@ pub fn Problem.message(self) -> Text {
 }
 
 pub fn parse(text: Str, range: Range = Range {}) -> Run {
+  claim if succeeds {
+    range.from <= result.curve.first().temperature and result.curve.last().temperature <= range.to
+  }
+
   (comments, table_text) = split_comments(text.trim_prefix("\u{feff}"))
   material = find_material(comments)
   rows = read_table(table_text, comments.size)

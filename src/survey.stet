@@ -38,6 +38,7 @@ pub fn run(
 
   // The steps that are listed keep the rules, against the total that's listed with them.
   claim every (_, outcome) in result.outcomes { keeps_rules(outcome) }
+  claim every (_, outcome) in result.outcomes { stays_in(range, outcome) }
 
   // Only the runs add to the tallies, and what's returned is just what was gathered from them.
   claim never uses Board.add_curve except [share_out]
@@ -101,6 +102,7 @@ fn handle_run(
   }
 
   claim keeps_rules(result)
+  claim stays_in(range, result)
 
   outcome = measure("{folder}/{file}", range, settings)
   record(file, outcome, max_gap)
@@ -115,6 +117,13 @@ spec fn keeps_rules(outcome: Outcome) -> Bool {
   (every j in 0..found.size {
     found[j].onset <= found[j].end and every i in 0..j { found[i].end <= found[j].onset }
   }) and found.sum(step => step.loss) <= measured.total_loss
+}
+
+// No step starts before the range, or ends after it.
+spec fn stays_in(range: Range, outcome: Outcome) -> Bool {
+  opaque
+  :measured(measured) = outcome else return true
+  every step in measured.steps { range.from <= step.onset and step.end <= range.to }
 }
 
 fn measure(path: Path, range: Range, settings: Settings) -> Outcome {
@@ -135,6 +144,7 @@ fn measure(path: Path, range: Range, settings: Settings) -> Outcome {
   }
 
   claim keeps_rules(result)
+  claim stays_in(range, result)
 
   // A run is only rejected if it couldn't be read or parsed.
   claim (result is :rejected(_)) == (read_run failed _ or run_file.parse failed _)
