@@ -52,6 +52,8 @@ That prints the following. The first four lines come in the order that the curve
 
 | Option | Default | What it does |
 |-|-|-|
+| `--from DEGREES` | the run's start | Measures only the readings at this many °C or above. |
+| `--to DEGREES` | the run's end | Measures only the readings at this many °C or below. |
 | `--window DEGREES` | 10 | Smooths over this many °C. Raise it for noisy runs. |
 | `--min-loss PERCENT` | 1 | Ignores steps that lose less of the starting mass. Raise it if noise shows up as steps. |
 | `--match DEGREES` | 25 | Starts a new group where neighboring onsets are more than this many °C apart. |
@@ -78,6 +80,23 @@ name, and a line of only commas is a blank line, anywhere. Above the headings, a
 that begins with `#` is a comment, and takes in the cells after it, joined by commas. So both
 `"# material: Nylon 6,6",` and `"# material: Nylon 6",6` name Nylon 6,6. Otherwise names have to
 match exactly.
+
+## Measuring a range
+
+`--from 150` gives losses on a dry basis, and `--to 525` lets long runs be compared with short ones.
+Either works alone. Each is a number from -273.15 to a million, and `--from` has to be below `--to`.
+
+Each run is then measured as if it had only its readings in that range, both ends included. Nothing
+is interpolated. The first of them gives the starting mass, and the total is the first less the
+last. Steps, spikes, gains, a bad first or last reading, and whether the run spans a group, are all
+judged from those readings. The others aren't counted as "left out".
+
+**A range's ends are best put on plateaus,** since they cut a step just as a run's own ends do. A
+step that's cut loses less, and one that's cut off from its peak shows only in the total.
+
+A run that heats, but has fewer than two different temperatures in the range, is rejected with
+`too few readings in the range`. A bad row or a fall in temperature rejects its run wherever it is,
+and indexes and line numbers are still the file's.
 
 ## Bad readings
 
@@ -164,9 +183,13 @@ Proved, for every input:
   more than the curve's total loss. Finding no steps would keep those rules too, so that the real
   ones are found is only tested.
 - **Cooling.** If the rows above any bad one ever cool, the run is rejected with the index of the
-  first fault, spike or not. Points that heat up without cooling, and start with some mass, always
-  make a curve. Reading the rows from a file, numbering their lines, and putting the index and line
-  in the message, are only tested.
+  first fault, spike or not, and in the range or not. Points that never cool always make a curve if
+  those in the range heat up and start with some mass. Reading the rows from a file, numbering their
+  lines, and putting the index and line in the message, are only tested.
+- **Range.** No step starts before the range or ends after it, until it's rounded to a tenth for
+  printing. Before spikes are left out, a run's curve has just its readings in the range, ends
+  included, and by default that's all of them. Turning `--from` and `--to` into the range is only
+  tested. So is that every answer is what cutting the other rows out by hand would give.
 - **Spikes.** Leaving out a curve's spikes keeps every other reading, in order. It never changes the
   first reading, the last or the total loss, and a curve whose mass never rises keeps them all.
   Which readings count as spikes, that a run's steps are found in what's left, and the rejection of
