@@ -179,49 +179,52 @@ Step numbers are the curve's own. A file's reasons go group by group, with the l
 
 Proved, for every input:
 - **Steps.** The steps found in a curve are in order of temperature, never overlap, and lie within
-  the run's range. Each loses at least `--min-loss` of the starting mass, and together they lose no
-  more than the curve's total loss. Finding no steps would keep those rules too, so that the real
-  ones are found is only tested.
-- **Cooling.** If the rows above any bad one ever cool, the run is rejected with the index of the
-  first fault, spike or not, and in the range or not. Points that never cool always make a curve if
-  those in the range heat up and start with some mass. Reading the rows from a file, numbering their
-  lines, and putting the index and line in the message, are only tested.
-- **Range.** No step starts before the range or ends after it, until it's rounded to a tenth for
-  printing. Before spikes are left out, a run's curve has just its readings in the range, ends
-  included, and by default that's all of them. Turning `--from` and `--to` into the range is only
-  tested. So is that every answer is what cutting the other rows out by hand would give.
-- **Spikes.** Leaving out a curve's spikes keeps every other reading, in order. It never changes the
-  first reading, the last or the total loss, and a curve whose mass never rises keeps them all.
-  Which readings count as spikes, that a run's steps are found in what's left, and the rejection of
-  a bad first or last reading, are only tested.
-- **Tallies.** A material's tally counts just the curves that were added for it, each one whole: its
-  curves, its steps and their onsets.
+  the run's temperatures. Each loses at least `--min-loss` of the starting mass, and together they
+  lose no more than the curve's total loss. That the real steps are found, and measured accurately,
+  is only tested.
+- **Cooling.** A run whose temperature falls is rejected with the index of the first fall, unless a
+  bad row comes first. That holds at a spike, and outside the range. Readings that never cool make a
+  curve, as long as those in the range heat up and start with some mass. The run can still be
+  rejected for other reasons, and those are only tested.
+- **Range.** No step starts before the range or ends after it, though rounding to a tenth can print
+  it just outside. Before spikes are left out, a run's curve has just its readings in the range,
+  ends included, and by default that's all of them. That every answer is what cutting out the rest
+  by hand would give is only tested.
+- **Spikes.** Leaving out a curve's spikes keeps all the rest of its readings, in order. It never
+  changes the first reading, the last or the total loss, and a curve whose mass never rises keeps
+  them all. Which readings count as spikes is only tested.
+- **Tallies.** A material's tally counts just the curves that were added for it, each one whole,
+  with all its steps and their onsets. Only the runs add to the tallies, and the final ones are read
+  after every run is done.
 - **Groups.** Every counted step is in exactly one group of its own material. A curve's steps fall
-  into groups in their own order, so no group has two of them. A group's count is that of its steps,
-  and its average is the mean of their printed onsets, to the nearest tenth. Cutting in more places
-  would keep those rules too, so where the cuts go is only tested.
-- **Curves to check.** A curve's gain is its largest rise from one reading to a later one. The
-  reasons that are found for a curve always include a gain of over 2.00%, and never a missing step
-  at a temperature outside its run. Turning a gain into a percentage is only tested, as are the
-  other rules for the reasons.
-- **Every run counts once.** In whatever order the tasks run, each run in the list gets one outcome.
-  Either it's added once, under the material that was read for it and with the steps found in its
-  curve, or it couldn't be read or parsed, and is rejected with a reason and not added. Making the
-  list from the folder, and opening the right file for each name, are only tested.
-- **Order doesn't matter.** For the same outcomes, the final tables are the same in whatever order
-  the curves were added.
+  into groups in their own order, so no group has two of them. A group's count is the number of its
+  steps, and its average is the mean of their printed onsets, to the nearest tenth. Where the groups
+  are cut, and so what `--match` does, is only tested.
+- **Curves to check.** A curve's gain is its largest rise from one reading to a later one. A gain of
+  over 2.00% is always a reason to check it, and a curve is never said to lack a step at a
+  temperature outside its run. Turning a gain into a percentage is only tested, as are the other
+  reasons.
+- **Every run counts once.** In whatever order the tasks run, each run is either added once, under
+  the material and with the steps that are listed for it, or rejected with a reason and not added.
+  That a good run is never rejected is only tested.
+- **Order doesn't matter.** Given the same result for each run, the final tables are the same in
+  whatever order the runs finish.
 
-The final tallies are proved to be read from the shared ones after every run is done, and only the
-runs add to those. The proofs rely on Stet's lock to make each addition one step, and to keep the
-tallies between one call and the next. That `main` then hands them to the tables is only tested. The
-proofs say nothing about a run of the program that panics. Overflow and indexes that the compiler
-couldn't prove safe are checked at run time, and would stop the program.
+Each rule is proved of the part of the program that does that job. That each part is handed the
+right data is mostly only tested. For example, it's only tested that all of a file's rows are
+checked for cooling, that steps are found once the spikes are left out, and that what's tallied and
+put in the tables for a run is what was measured in its own file.
+
+The proofs rely on Stet's lock to keep the tallies, and to make each addition one step. They say
+nothing about what happens if the program panics. Overflow and indexes that the compiler couldn't
+prove safe are checked at run time, and would stop the program.
 
 Only tested:
 - That the steps found are the real ones, and their numbers are accurate. They're compared with
   made-up curves whose answers are known, but not with an instrument's. Those have symmetric and
   lopsided steps, noise, drift, sloping plateaus, brief and gradual buoyancy, bad readings, steps
   that are near an end or cut off, and windows from 0 to 150 °C.
+- Listing the folder's runs, reading their rows, and numbering their lines.
 - That a run reads the same once a spreadsheet has saved it. That's tried on generated files with
   padding and quotes, but not with a real spreadsheet.
 - What's printed, its rounding, the options and the exit codes. The final tables are compared with a
