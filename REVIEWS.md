@@ -1,5 +1,71 @@
 # Reviews
 
+## 2027-01-07, a second look
+
+Two bugs, both in finding steps. The review below this one still stands, and its bug isn't fixed.
+Points are temperature,mass, and each file has the usual two lines above them.
+
+### Bug 1: a brief high reading on a plateau makes a false step, and can replace a real one
+Run each of these in a folder of its own, with no options. In each, the fault is under 2%, so it's
+no spike and isn't listed as a gain.
+
+    a.csv  25,100 / 75,97 / 190,97 / 200,98.8 / 210,97 / 400,97 / 420,57 / 600,57
+    b.csv  25,100 / 300,100 / 305,98 / 315,98 / 320,99.9 / 325,99.9 / 330,98 / 600,98
+    c.csv  25,100 / 300,100 / 320,60 / 490,58.3 / 500,59.2 / 510,58.1 / 800,55.2
+
+**Right:** each has just the one step that it has without its fault. NOTES.md says that "a brief
+fault on a plateau makes no step, even if it isn't a spike".
+
+**Seen,** each time with `To check: none` and exit code 0:
+
+| File | The fault | Right | Seen |
+|-|-|-|-|
+| a.csv | 1.8% high at 200 °C, after drying | 39.99% at 400.0 °C | That, and 1.47% at 201.8 °C, though the mass is 97 on both sides |
+| b.csv | 1.9% high at 320 and 325 °C | 1.99% at 299.0 °C | The real step is gone, and there's 1.78% at 324.4 °C |
+| c.csv | 1% high at 500 °C, on a slope | 40.04% at 300.0 °C | 41.66% there, and 3.13% at 501.5 °C |
+
+It happens with dense readings too, and with a range. In examples/oxalate-1.csv, change `350,10.874`
+to `350,11.074`. With `--from 185` it then has a false step of 1.10% at 351.2 °C. A low fault on a
+plateau made no step in any curve that I tried.
+
+### Bug 2: raising `--min-loss` merges two large steps of a clean, dense curve
+Join these corners with straight lines, and write a reading at every whole degree (576 rows).
+
+    25,100 / 200,100 / 220,80 / 230,80 / 250,70 / 600,70
+
+With no options, that has steps of 19.99% at 200.0 °C and 10.00% at 230.0 °C. Add `--min-loss 5`.
+
+**Right:** the same two steps, since both lose more than 5%. NOTES.md says that "on a clean, dense
+curve, raising `--min-loss` above 1 only drops the smaller steps".
+
+**Seen:** one step of 29.99%, from 200.0 to 230.0 °C, with no warning. Curves of sudden drops merge
+in the same way, even with four readings a degree. I only saw it with sharp corners and exactly flat
+plateaus. It never happened in 1,800 curves with rounded steps, so it matters less than bug 1.
+
+### For the owner to decide
+Each of these follows a written rule, but could hurt, and none gives a warning of its own.
+
+1. **A slow wobble turns a sloping plateau into steps.** Take 25,100 / 300,100 / 320,60 / 800,50.4
+   at every whole degree, and add 0.1 × sin(2π × temperature / 100) to each mass. That wobble of
+   0.1% makes four more steps of 1.99% each, from 411.8 °C up. Slowly wandering noise of 0.05% did
+   the like in 57 of 60 runs. Noise that's independent from reading to reading never did.
+2. **Ditto marks in an ignored column swallow readings.** Under `temperature,mass,note`, the rows
+   `25,10,ok` / `300,10,"` / `320,6,"` / `600,6,ok` have no step, and a total of 40%. As CSV, the
+   row for 320 °C is part of the note above it.
+3. **A second name for a run counts it again.** With a link `latest.csv` to `a.csv`, or an editor's
+   backup `a.csv~`, the run is in the tally, the averages and the medians twice.
+
+### Tried, with nothing else found
+- **Steps:** 2,100 drops at windows from 0 to 150 °C, against README.md's quarter of a window; 300
+  runs that slow down in each step, some with temperatures in whole degrees; masses in units from
+  a billion down to a millionth.
+- **Options:** extreme and malformed `--window`, `--min-loss`, `--match` and `--jobs`.
+- **Folders and files:** a folder reached through links and `..`, names that aren't UTF-8, a run
+  inside another, a material line inside a quoted comment, every cell quoted, and a 3 GB stray file.
+- **While it runs:** files replaced and removed, a reader that stalls for 100 seconds, a pause as
+  long, signals, and very few open files allowed.
+- **Size:** 50,000 runs of one material took 7 seconds.
+
 ## 2027-01-07, after `--from` and `--to`
 
 One small bug. Below, points are temperature,mass, and each file has the usual two lines above them.
