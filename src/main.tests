@@ -1264,3 +1264,73 @@ test "a range gives the same answers as cutting the other rows out of every file
     expect result == CommandResult { ..by_hand, stdout }
   })
 }
+
+test "a reading that's a little high makes no step on a plateau after drying" with scenarios {
+  expected = """
+    a.csv: 1 step. Resin so far: 1 curve, 1 step, average onsets 400.0 °C
+    b.csv: 1 step. Resin so far: 2 curves, 2 steps, average onsets 400.0 °C
+
+    Steps
+    File   Material   Step  Onset °C  End °C  Mass lost  % lost
+    a.csv  Resin         1     400.0   420.0      40.00   40.00
+    a.csv  Resin     total                        43.00   43.00
+    b.csv  Resin         1     400.0   420.0      40.00   40.00
+    b.csv  Resin     total                        43.00   43.00
+
+    Materials
+    Material  Curves  Steps  Average onsets °C (curves in each)
+    Resin          2      2  400.0 (2)
+
+    Summary
+    Material  Group  Curves  Onset °C  Lowest  Highest  % lost  Least   Most
+    Resin         1       2     400.0   400.0    400.0   40.00  40.00  40.00
+    Resin     other       2                               3.00   3.00   3.00
+
+    To check: none
+
+    Rejected: none
+
+    """
+  runs: List<Text> = [
+    run_of("25,100 75,97 190,97 200,98.8 210,97 400,97 420,57 525,57", "Resin"),
+    run_of("25,100 75,97 190,97 200,97 210,97 400,97 420,57 525,57", "Resin"),
+  ]
+  expect_unsmoothed(runs, CommandResult { exit_code: 0, stdout: expected })
+}
+
+test "a reading that's a little off makes no step on a sloping plateau" with scenarios {
+  expected = """
+    a.csv: 1 step. Resin so far: 1 curve, 1 step, average onsets 300.0 °C
+    b.csv: 1 step. Resin so far: 2 curves, 2 steps, average onsets 300.0 °C
+    c.csv: 1 step. Resin so far: 3 curves, 3 steps, average onsets 300.0 °C
+
+    Steps
+    File   Material   Step  Onset °C  End °C  Mass lost  % lost
+    a.csv  Resin         1     300.0   320.0      40.00   40.00
+    a.csv  Resin     total                        54.10   54.10
+    b.csv  Resin         1     300.0   320.0      40.00   40.00
+    b.csv  Resin     total                        54.10   54.10
+    c.csv  Resin         1     300.0   320.0      40.00   40.00
+    c.csv  Resin     total                        54.10   54.10
+
+    Materials
+    Material  Curves  Steps  Average onsets °C (curves in each)
+    Resin          3      3  300.0 (3)
+
+    Summary
+    Material  Group  Curves  Onset °C  Lowest  Highest  % lost  Least   Most
+    Resin         1       3     300.0   300.0    300.0   40.00  40.00  40.00
+    Resin     other       3                              14.10  14.10  14.10
+
+    To check: none
+
+    Rejected: none
+
+    """
+  runs: List<Text> = [
+    run_of("25,100 300,100 320,60 690,52.6 700,53.4 710,52.2 1025,45.9", "Resin"),
+    run_of("25,100 300,100 320,60 690,52.6 700,51.4 710,52.2 1025,45.9", "Resin"),
+    run_of("25,100 300,100 320,60 690,52.6 700,52.4 710,52.2 1025,45.9", "Resin"),
+  ]
+  expect_unsmoothed(runs, CommandResult { exit_code: 0, stdout: expected })
+}
