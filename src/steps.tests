@@ -622,6 +622,79 @@ test "one bad reading makes no step on a plateau, and leaves the other reactions
   }
 }
 
+// A run of 100 mg from 0 to 1,000 °C, with a reading every `gap` °C or a little less. It may dry by
+// 100 °C, and has a step from 400 to 440 °C. The plateaus beside that lose `slopes` µg per °C. Each
+// reading is off by up to `noise` µg.
+data Plateaus {
+  gap: Gap,
+  is_uneven: Bool,
+  drying: Drying,
+  loss: Small,
+  slopes: (SteepSlope, SteepSlope),
+  noise: FaintNoise,
+  seed: u64,
+}
+
+type Gap = Int where 1 <= it <= 10
+type Drying = Int where 0 <= it <= 5
+type SteepSlope = Int where 0 <= it <= 70
+type FaintNoise = Int where 0 <= it <= 50
+
+fn Plateaus.curve(self) -> Curve {
+  var rng = random.new(@seed), points = List<Point>(), temperature = 0.0
+  while temperature <= 1000.0 {
+    past = (
+      (temperature - 50.0).clamp(0.0, 50.0),
+      (temperature - 100.0).clamp(0.0, 300.0),
+      (temperature - 400.0).clamp(0.0, 40.0),
+      max(temperature - 440.0, 0.0),
+    )
+    lost = F64(@drying) * past.0 / 50.0
+      + F64(@loss) * past.2 / 40.0
+      + (F64(@slopes.0) * past.1 + F64(@slopes.1) * past.3) / 1000.0
+    points.push(point_at(temperature, 100.0 - lost + F64(@noise) * (rng.float() - 0.5) / 500.0))
+    temperature += F64(@gap) * if @is_uneven { 1.0 - rng.float() / 2.0 } else { 1.0 }
+  }
+
+  Curve(points)
+}
+
+fn point_at(temperature: F64, mass: F64) -> Point {
+  Point {
+    temperature: Degrees.from_float(temperature, :half_even) else panic("it's in range"),
+    mass: Amount.from_float(mass, :half_even) else panic("it's in range"),
+  }
+}
+
+// This is in hundredths of a mg.
+type SlightError = Int where 50 <= it.abs() <= 200
+type NarrowWindow = Int where 0 <= it <= 20
+
+test "a run with a slightly wrong reading on a plateau has the steps that it has without it" (
+  plateaus: Plateaus,
+  place: u16,
+  error: SlightError,
+  window: NarrowWindow,
+) {
+  points = plateaus.curve().points
+  on_plateau = List.filled_by(points.size - 2, at => at + 1).filter(at => {
+    130 <= points[at].temperature <= 370 or points[at].temperature >= 470
+  })
+
+  at = on_plateau[Int(place) % on_plateau.size]
+  faulty = with_reading(Curve(points), at, points[at].mass + Amount(0.01) * error)
+  settings = Settings { ..usual, window: F64(window) }
+  found = find(faulty.without_spikes(), settings)
+  expected = find(Curve(points[..at] + points[at + 1..]), settings)
+
+  expect found.size == expected.size
+  for index, step in found {
+    expect (step.onset - expected[index].onset).abs() <= 1
+    expect (step.end - expected[index].end).abs() <= 1
+    expect (step.loss - expected[index].loss).abs() <= 0.2
+  }
+}
+
 test "a dip is a step only if it outlasts the window plus 20 °C" {
   (window, back_at, count) = each((10.0, Temperature(215), 1), (10.0, 240, 2), (80.0, 240, 1))
   dip = through([
