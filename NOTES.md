@@ -13,8 +13,8 @@
    reflects whole curves.
 5. Every run is either counted once, under its own material, or listed as rejected with a reason.
 6. All the final tables are the same in whatever order the curves finish.
-7. Leaving a spike out never hides a fall in temperature, moves its index, or changes the total
-   loss.
+7. Leaving a spike out, or passing over a blip, never hides a fall in temperature, moves its index,
+   or changes the total loss.
 8. A run saved again by a spreadsheet, with padding commas and quoted comments, gives the same
    answers.
 9. Every counted step is in exactly one group of its own material, and no group has two steps of one
@@ -49,8 +49,12 @@
 - Wiggles count as noise up to five times the readings' scatter, but never above a quarter of
   `--min-loss`. They always do up to a twentieth of it, or 0.05% of the mass if that's less. So on a
   clean, dense curve, raising `--min-loss` above 1 only drops the smaller steps.
-- Mass that's back within the window plus 20 °C of a drop's steepest point isn't counted as lost, so
-  a brief fault on a plateau makes no step, even if it isn't a spike.
+- Mass that's back within the window plus 20 °C of a drop's steepest point isn't counted as lost.
+- One wrong reading on a plateau changes no step, within the limits that README.md gives. A fault
+  beyond those can make a step, or change one.
+- Blips are found once the spikes are left out, all at once, and only by their neighbors in the
+  range. One can be as little as 0.3% off, but has to be about five standard deviations of the
+  noise, or three and a half ticks of a coarse balance.
 - Spikes are all found at once, by their neighbors in the file. So a good reading between two low
   spikes is left out with them, and a reading that only stands out once they're gone stays in.
 - A temperature may be held. Mass lost during a hold is a step at that temperature, unless the hold

@@ -105,8 +105,14 @@ file, or more than 2% below both, with each neighbor at most 10 °C away. Spikes
 finding steps, and the run's line says so: `a.csv: 1 step, 2 readings left out. …`. A spike's
 temperature is still checked, and it keeps its index.
 
-A fault stays in if it's 2% or less, lasts for two readings or more, or has a neighbor that's
-further away. One of those inside a step can still split it.
+A *blip* is one reading on a plateau, flat or sloping, that's 0.5% to 2% of the starting mass too
+high or low, and well clear of the noise, with each neighbor at most 10 °C away. It's passed over
+when finding steps, so the run has the steps that it has without that reading. It isn't counted as
+"left out", and totals and gains are from the readings as they stand.
+
+Smaller or longer faults, those with a neighbor that's further away, and those in or right beside a
+step, can't always be told from real losses. They can make a false step, or split or change a real
+one, with no warning. The first and last readings that are measured are never passed over.
 
 Once spikes are left out, a run is rejected if its first reading is more than 2% lighter than the
 next, or its last is more than 2% heavier than the one before, where the two are at most 10 °C

@@ -11,6 +11,21 @@ pub type Mass = Amount where -1_000_000_000 <= it <= 1_000_000_000
 
 pub data Point { temperature: Temperature, mass: Mass }
 
+// A reading is only judged against a neighbor that's this close.
+const max_neighbor_degrees = 10
+
+pub fn Point.is_close_to(self, other: Point) -> Bool {
+  (@temperature - other.temperature).abs() <= max_neighbor_degrees
+}
+
+// Returns how far the mass is from the straight line through two points, or from their average if
+// they're at one temperature.
+pub fn Point.distance_from_line(self, from: Point, to: Point) -> F64 {
+  span = to.temperature - from.temperature
+  along = if span == 0 { 0.5 } else { F64(@temperature - from.temperature) / F64(span) }
+  (F64(@mass - from.mass) - along * F64(to.mass - from.mass)).abs()
+}
+
 // The temperatures to measure, with both ends. By default, that's all that there can be.
 pub data Range { from: Temperature = -273.15, to: Temperature = 1_000_000 }
 
@@ -117,9 +132,7 @@ pub fn Curve.largest_gain(self) -> Amount {
   largest
 }
 
-// A reading is only judged against a neighbor that's this close, and may differ from it by this
-// share of the starting mass.
-const max_neighbor_degrees = 10
+// A reading may differ from a close neighbor by this share of the starting mass.
 const max_jump_percent = 2
 
 // Whether the reading at `index` is far heavier than the one at `other`, and close beside it.
@@ -130,7 +143,7 @@ fn Curve.jumps_above(self, index: Size, other: Size) -> Bool {
       and (@points[index].mass.units - @points[other].mass.units) * 50 > @points[0].mass.units)
 
   (high, low) = (@points[index], @points[other])
-  (high.temperature - low.temperature).abs() <= max_neighbor_degrees
+  high.is_close_to(low)
     and i128((high.mass - low.mass).units) * 100 > i128(@first().mass.units) * max_jump_percent
 }
 
@@ -158,9 +171,15 @@ pub fn Curve.without_spikes(self) -> Curve {
   // However suddenly a sample loses mass, no reading is left out unless the mass also rises.
   claim if never_gains(@points) { result.points == @points }
 
+  @without(at => @is_spike(at))
+}
+
+// Leaves out the readings whose indexes are bad, but never the first or the last.
+pub fn Curve.without(self, is_bad: fn(Size) -> Bool) -> Curve {
+  claim result.first() == @first() and result.last() == @last()
+
   var kept = List<Point>()
   for at, point in @points {
-    invariant kept == range_list(0, at).filter(i => not @is_spike(i)).map(i => @points[i])
     invariant if at > 0 {
       kept.size > 0
         and kept[0] == @points[0]
@@ -169,7 +188,7 @@ pub fn Curve.without_spikes(self) -> Curve {
 
     invariant if at == @points.size { kept[kept.size - 1] == @points[at - 1] }
 
-    if not @is_spike(at) { kept.push(point) }
+    if at == 0 or at == @points.size - 1 or not is_bad(at) { kept.push(point) }
   }
 
   Curve { points: kept }

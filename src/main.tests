@@ -1334,3 +1334,14 @@ test "a reading that's a little off makes no step on a sloping plateau" with sce
   ]
   expect_unsmoothed(runs, CommandResult { exit_code: 0, stdout: expected })
 }
+
+test "a reading that's passed over still counts in a gain, and isn't left out" with scenarios {
+  with_tool(() => {
+    rows = "25,100 300,100 320,60 490,60 500,58.5 510,60 690,60 700,61.5 710,60 1025,60"
+    write_file("blips/a", run_of(rows))
+    result = run_command("blips --window 0")
+    expect result.stdout.starts_with("a: 1 step. ")
+    expect rows_of("Steps", result) == ["a M 1 300.0 320.0 40.00 40.00", "a M total 40.00 40.00"]
+    expect rows_of("To check", result) == ["a gains 3.00%"]
+  })
+}

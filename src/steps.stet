@@ -1,4 +1,5 @@
 // Turns the peaks in a curve's rate of loss into steps, each with an onset, an end and a mass lost.
+import ./blips
 import ./curve { Amount, Curve, Degrees, Mass, Temperature }
 import ./peaks { Peak }
 import ./plateaus
@@ -46,9 +47,10 @@ pub fn find(curve: Curve, settings: Settings) -> List<Step> {
     step.loss.units * Percent(100).units >= settings.min_loss.units * curve.points[0].mass.units
   }
 
-  levels = smoothing.smooth(curve, settings.window)
+  steady = blips.pass_over(curve)
+  levels = smoothing.smooth(steady, settings.window)
   min_span = cells_in(curve, plateaus.min_span_degrees)
-  found = peaks.find(levels, noise_allowance(curve, F64(settings.min_loss) / 100.0), min_span)
+  found = peaks.find(levels, noise_allowance(steady, F64(settings.min_loss) / 100.0), min_span)
 
   // If a curve also gains mass, its drops add up to more than its total loss. So a step only counts
   // mass that's still gone at the end of the run, and that no earlier step has counted.

@@ -676,6 +676,24 @@ test "a run with a slightly wrong reading on a plateau has the steps that it has
   error: SlightError,
   window: NarrowWindow,
 ) {
+  expect_passed_over(plateaus, place, error, window)
+}
+
+test "noise doesn't make a small step's corner pass for a wrong reading" {
+  plateaus = Plateaus {
+    gap: 10,
+    is_uneven: false,
+    drying: 1,
+    loss: 2,
+    slopes: (1, 0),
+    noise: 43,
+    seed: 6,
+  }
+
+  expect_passed_over(plateaus, 16, 50, 0)
+}
+
+fn expect_passed_over(plateaus: Plateaus, place: u16, error: SlightError, window: NarrowWindow) {
   points = plateaus.curve().points
   on_plateau = List.filled_by(points.size - 2, at => at + 1).filter(at => {
     130 <= points[at].temperature <= 370 or points[at].temperature >= 470
