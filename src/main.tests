@@ -1248,8 +1248,13 @@ test "a range gives the same answers as cutting the other rows out of every file
       rows = rows_from(readings)
       write_file("whole/{index}", run_of(rows.map(row => row.1).join(" ")))
 
-      // A row that's cut leaves a blank line, so the others keep their numbers.
-      kept = rows.map(row => if low <= row.0 <= high { row.1 } else { "" })
+      // A row that's cut leaves a blank line, so the others keep their numbers. Whatever was lost
+      // during a hold at --from is cut too.
+      start = rows.find_last_where(row => row.0 == low) else 0
+      kept = List.filled_by(rows.size, at => {
+        if at >= start and low <= rows[at].0 <= high { rows[at].1 } else { "" }
+      })
+
       write_file("cut/{index}", run_of(kept.join(" ")))
     }
 
@@ -1381,4 +1386,24 @@ test "--from at a hold starts at the hold's last reading" with scenarios {
     run_of("25,10 150,9 300,9 320,5.4 650,5.4", "Resin"),
   ]
   expect_unsmoothed(runs, CommandResult { exit_code: 0, stdout: expected }, "--from 150")
+}
+
+// This is in tenths of a mg, of 10 mg or more.
+type Moisture = List<Few> where it.size <= 5
+
+test "however a run dries during a hold at --from, its losses are on the dry basis" (
+  moisture: Moisture,
+  hold: Fives,
+  starts_cooler: Bool,
+) with scenarios {
+  held = List.filled_by(moisture.size + 1, at => {
+    "{5 * hold},{10 + Amount(0.1) * moisture[at..].sum()}"
+  })
+
+  rows = "{if starts_cooler { "-100,13 " } else { "" }}{held.join(" ")} 300,10 320,6 600,6"
+  with_tool(() => {
+    write_file("held/a", run_of(rows))
+    steps = rows_of("Steps", run_command("held --window 0 --from {5 * hold}"))
+    expect steps == ["a M 1 300.0 320.0 4.000 40.00", "a M total 4.000 40.00"]
+  })
 }
