@@ -1,8 +1,7 @@
 # Notes
 
 ## Open questions
-- **Should a fall in temperature outside `--from` and `--to` reject a run?** It does, by rule 3,
-  just as a bad row there does. So a run that ends by cooling down is rejected even with `--to`.
+None.
 
 ## Rules that must always hold
 1. The steps of a curve are listed in order of temperature, and never overlap.
@@ -25,7 +24,8 @@
 
 ## Other rules
 - With `--from` or `--to`, a run's start, end, first and last readings, starting mass and range are
-  those of its readings between the two, both ends included. Indexes and lines are still the file's.
+  those of its readings in the range. Indexes and lines are still the file's.
+- Only a hold at exactly `--from` is cut to its last reading. One that's just above it counts whole.
 - A run that heats, but has fewer than two different temperatures in the range, is rejected for
   that. A bad row or a fall in temperature is reported ahead of it, and a bad first mass after it.
 - Onsets and ends are printed to the nearest tenth, and below 0 °C a half rounds away from zero. So

@@ -91,6 +91,9 @@ is interpolated. The first of them gives the starting mass, and the total is the
 last. Steps, spikes, gains, a bad first or last reading, and whether the run spans a group, are all
 judged from those readings. The others aren't counted as "left out".
 
+Where several readings are at exactly `--from`, as in a drying hold, the range starts at the last of
+them. A hold at `--to` counts whole, and without `--from` so does one that starts the run.
+
 **A range's ends are best put on plateaus,** since they cut a step just as a run's own ends do. A
 step that's cut loses less, and one that's cut off from its peak shows only in the total.
 
@@ -194,8 +197,8 @@ Proved, for every input:
   rejected for other reasons, and those are only tested.
 - **Range.** No step starts before the range or ends after it, though rounding to a tenth can print
   it just outside. Before spikes are left out, a run's curve has just its readings in the range,
-  ends included, and by default that's all of them. That every answer is what cutting out the rest
-  by hand would give is only tested.
+  ends included, but for a hold at `--from`, of which it has only the last. By default it has all of
+  them. That every answer is what cutting out the rest by hand would give is only tested.
 - **Spikes.** Leaving out a curve's spikes keeps all the rest of its readings, in order. It never
   changes the first reading, the last or the total loss, and a curve whose mass never rises keeps
   them all. Which readings count as spikes is only tested.

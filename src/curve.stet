@@ -27,9 +27,25 @@ pub fn Point.distance_from_line(self, from: Point, to: Point) -> F64 {
 }
 
 // The temperatures to measure, with both ends. By default, that's all that there can be.
-pub data Range { from: Temperature = -273.15, to: Temperature = 1_000_000 }
+pub data Range { from: Temperature? = none, to: Temperature = 1_000_000 }
 
-pub fn Range.has(self, point: Point) -> Bool { @from <= point.temperature <= @to }
+fn Range.has(self, point: Point) -> Bool {
+  (@from else point.temperature) <= point.temperature <= @to
+}
+
+// Returns the index of the last reading at `from`, if there's one. The range starts there, so that
+// what a sample lost during a hold isn't in its starting mass.
+fn Range.end_of_hold(self, points: [Point]) -> Size? {
+  from = try @from
+  points.find_last_where(point => point.temperature == from)
+}
+
+// Returns the indexes of the first and last readings in the range, of points that made a curve.
+pub fn Range.ends_in(self, points: [Point]) -> (Size, Size) {
+  first = @end_of_hold(points) else points.find_where(point => @has(point))
+  last = points.find_last_where(point => @has(point))
+  (first else panic("they made a curve"), last else panic("they made a curve"))
+}
 
 // Why some points aren't a curve. `cools` has the index of a point that's colder than the last.
 pub type Fault = cools(Size) | never_heats | too_few_in_range | no_starting_mass
@@ -52,7 +68,9 @@ spec fn heats(points: [Point]) -> Bool {
 }
 
 pub spec fn within(points: [Point], range: Range) -> [Point] {
-  points.filter(point => range.from <= point.temperature <= range.to)
+  from = range.from else return points.filter(point => point.temperature <= range.to)
+  start = points.find_last_where(point => point.temperature == from) else 0
+  points[start..].filter(point => from <= point.temperature <= range.to)
 }
 
 pub spec fn first_cools_at(points: [Point], index: Int) -> Bool {
@@ -76,6 +94,9 @@ pub fn Curve.new(points: [Point], range: Range = Range {}) -> Curve {
     fails Fault.too_few_in_range
   }
 
+  // Nothing that's lost during a hold at `from` is measured.
+  claim if succeeds and range.from is some(from) { result.points[1].temperature > from }
+
   // The default range leaves out nothing.
   claim if range == Range {} {
     succeeds == (never_cools(points) and heats(points) and points[0].mass > 0)
@@ -87,9 +108,14 @@ pub fn Curve.new(points: [Point], range: Range = Range {}) -> Curve {
     if points[index].temperature < points[index - 1].temperature { fail Fault.cools(index) }
   }
 
-  if not ends_hotter(points) { fail Fault.never_heats }
+  if not ends_hotter(points) {
+    prove every point in points { point.temperature == points[0].temperature }
+    prove every point in wanted { point.temperature == points[0].temperature }
+    fail Fault.never_heats
+  }
 
-  inside = points.filter(point => range.has(point))
+  start = range.end_of_hold(points) else 0
+  inside = points[start..].filter(point => range.has(point))
   if not ends_hotter(inside) { fail Fault.too_few_in_range }
   if inside[0].mass <= 0 { fail Fault.no_starting_mass }
   Curve { points: inside }

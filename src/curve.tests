@@ -26,10 +26,16 @@ test "a curve has to start with some mass" {
   expect from_mass_to(each(0, -1), 5) fails :no_starting_mass
 }
 
-test "a range keeps every reading at its ends, and none beyond them" {
+test "a range keeps the last reading at its start, all those at its end, and none beyond them" {
   points = at([19.999999999, 20, 20, 25, 30, 30, 30.000000001])
-  expect Curve(points, Range { from: 20, to: 30 }).points == at([20, 20, 25, 30, 30])
+  expect Curve(points, Range { from: 20, to: 30 }).points == at([20, 25, 30, 30])
   expect Curve(at([-273.15, 0, 1_000_000])).points.size == 3
+}
+
+test "a hold at absolute zero counts whole, unless the range is told to start there" {
+  points = at([-273.15, -273.15, 0])
+  expect Curve(points).points == points
+  expect Curve(points, Range { from: -273.15 }).points == points[1..]
 }
 
 test "a range needs two different temperatures, of a run that heats" {

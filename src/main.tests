@@ -1029,7 +1029,7 @@ test "--to hides a long run's later steps and gains" with scenarios {
   expect_unsmoothed(runs, CommandResult { exit_code: 0, stdout: expected }, "--to 525")
 }
 
-test "a range takes in every reading at its ends" with scenarios {
+test "a range takes in a reading at --from, and a whole hold at --to" with scenarios {
   expected = """
     a.csv: 1 step. Clay so far: 1 curve, 1 step, average onsets 300.1 °C
 
@@ -1403,7 +1403,8 @@ test "however a run dries during a hold at --from, its losses are on the dry bas
   rows = "{if starts_cooler { "-100,13 " } else { "" }}{held.join(" ")} 300,10 320,6 600,6"
   with_tool(() => {
     write_file("held/a", run_of(rows))
-    steps = rows_of("Steps", run_command("held --window 0 --from {5 * hold}"))
-    expect steps == ["a M 1 300.0 320.0 4.000 40.00", "a M total 4.000 40.00"]
+    write_file("dry/a", run_of("{5 * hold},10 300,10 320,6 600,6"))
+    result = run_command("held --from {5 * hold}")
+    expect result == run_command("dry") and rows_of("Steps", result)[1] == "a M total 4.000 40.00"
   })
 }

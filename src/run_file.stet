@@ -45,9 +45,8 @@ pub fn Problem.message(self) -> Text {
 }
 
 pub fn parse(text: Str, range: Range = Range {}) -> Run {
-  claim if succeeds {
-    range.from <= result.curve.first().temperature and result.curve.last().temperature <= range.to
-  }
+  claim if succeeds and range.from is some(from) { from <= result.curve.first().temperature }
+  claim if succeeds { result.curve.last().temperature <= range.to }
 
   (comments, table_text) = split_comments(text.trim_prefix("\u{feff}"))
   material = find_material(comments)
@@ -113,8 +112,7 @@ type Rows { points: List<Point> = [], lines: List<Int> = [], problem: Problem? =
 
 // Returns the lines of the first and last readings in the range.
 fn Rows.lines_in(self, range: Range) -> (Int, Int) {
-  first = @points.find_where(point => range.has(point)) else panic("they made a curve")
-  last = @points.find_last_where(point => range.has(point)) else panic("they made a curve")
+  (first, last) = range.ends_in(@points)
   (@lines[first], @lines[last])
 }
 

@@ -317,6 +317,11 @@ test "only the first mass in the range has to be above zero" {
   expect parse(with_rows("25,10\n100,0\n200,9\n"), middle) fails :no_starting_mass
 }
 
+test "a hold at the range's start is still checked, and its last reading is the range's first" {
+  expect parse(with_rows("100,10\n100,x\n100,9\n200,8\n"), middle) fails :bad_mass(4)
+  expect parse(with_rows("100,10\n100,9\n105,10\n200,8\n"), middle) fails :first_too_light(4)
+}
+
 test "a bad reading at an end of the range is no spike, and is reported with the file's line" {
   expect parse(with_rows("95,10\n\n100,9\n105,10\n200,8\n"), middle) fails :first_too_light(5)
   expect parse(with_rows("25,10\n100,10\n195,8\n200,9\n205,8\n"), middle) fails :last_too_heavy(6)

@@ -123,7 +123,9 @@ spec fn keeps_rules(outcome: Outcome) -> Bool {
 spec fn stays_in(range: Range, outcome: Outcome) -> Bool {
   opaque
   :measured(measured) = outcome else return true
-  every step in measured.steps { range.from <= step.onset and step.end <= range.to }
+  every step in measured.steps {
+    (if range.from is some(from) { from <= step.onset }) and step.end <= range.to
+  }
 }
 
 fn measure(path: Path, range: Range, settings: Settings) -> Outcome {
