@@ -1,7 +1,7 @@
 fn with_rows(rows: Str) -> Text { "# material: Gypsum\ntemperature,mass\n{rows}" }
 
-fn why_rejected(text: Str) -> Text {
-  _ = parse(text) catch problem { return problem.message() }
+fn why_rejected(text: Str, range: Range = Range {}) -> Text {
+  _ = parse(text, range) catch problem { return problem.message() }
   "accepted"
 }
 
@@ -325,4 +325,52 @@ test "a hold at the range's start is still checked, and its last reading is the 
 test "a bad reading at an end of the range is no spike, and is reported with the file's line" {
   expect parse(with_rows("95,10\n\n100,9\n105,10\n200,8\n"), middle) fails :first_too_light(5)
   expect parse(with_rows("25,10\n100,10\n195,8\n200,9\n205,8\n"), middle) fails :last_too_heavy(6)
+}
+
+// Five readings in a row, at an end of the range: how far each is from the next in °C, and how many
+// tenths of a mg it's off by. The middle one is the range's first or last.
+type Stretch = [(Apart, Off); 5]
+type Apart = Int where 8 <= it <= 11
+type Off = Int where -4 <= it <= 4
+
+fn readings_around(middle_at: Int, mass: Amount, stretch: Stretch) -> List<(Int, Amount)> {
+  var temperature = middle_at - stretch[0].0 - stretch[1].0, readings = List<(Int, Amount)>()
+  for (apart, off) in stretch {
+    readings.push((temperature, mass + Amount(0.1) * off))
+    temperature += apart
+  }
+
+  readings
+}
+
+test "a run is only counted if neither end of its range is a spike in the file" (
+  start: Stretch,
+  end: Stretch,
+) {
+  readings = readings_around(100, 10, start) + readings_around(200, 6, end)
+  rows = readings.map(((temperature, mass)) => "{temperature},{mass}\n")
+  why = why_rejected(with_rows(rows.join("")), middle)
+
+  // A run with just the readings in the range can only be too light first, or too heavy last.
+  why_if_cut = why_rejected(with_rows("\n\n{rows[2..8].join("")}"))
+
+  expected = if why_if_cut.contains("first") {
+    why_if_cut
+  } else if stands_out(readings, 2, 1, readings[2].1) {
+    "the first reading is too heavy (line 5)"
+  } else if why_if_cut == "accepted" and stands_out(readings, 7, -1, readings[2].1) {
+    "the last reading is too light (line 10)"
+  } else {
+    why_if_cut
+  }
+
+  expect why == expected
+}
+
+// Whether a reading is over 2% of `whole` from two close neighbors: above them if `sign` is 1, and
+// below them if it's -1.
+fn stands_out(readings: [(Int, Amount)], at: Size, sign: Int, whole: Amount) -> Bool {
+  [readings[at - 1], readings[at + 1]].all(((temperature, mass)) => {
+    (temperature - readings[at].0).abs() <= 10 and (readings[at].1 - mass) * sign * 50 > whole
+  })
 }
