@@ -73,7 +73,9 @@ None.
   temperature or mass column, has a bad row, never heats up, or starts with no mass. Of a bad row
   and a fall in temperature, the first in the file is reported. A row that's both is a bad row.
 - A bad first or last reading is reported only if there's no other reason, and the first before the
-  last. Its 2% is of the first reading as it stands, even if that's the bad one.
+  last. Its 2% is of the first reading as it stands, even if that's the bad one. A first reading
+  that's too light and too heavy, by different neighbors, is reported as too light, and a last
+  reading as too heavy.
 - A link is followed only if it stays inside the folder.
 - Numbers are read to nine decimal places, so a smaller fall in temperature isn't seen. Temperatures
   go from -273.15 to a million, and masses from minus a billion to a billion. `--from` and `--to`

@@ -89,7 +89,8 @@ Either works alone. Each is a number from -273.15 to a million, and `--from` has
 Each run is then measured as if it had only its readings in that range, both ends included. Nothing
 is interpolated. The first of them gives the starting mass, and the total is the first less the
 last. Steps, spikes, gains, a bad first or last reading, and whether the run spans a group, are all
-judged from those readings. The others aren't counted as "left out".
+judged from those readings. The others aren't counted as "left out". They're only used to tell
+whether an end of the range is a spike, as "Bad readings" says.
 
 Where several readings are at exactly `--from`, as in a drying hold, the range starts at the last of
 them. A hold at `--to` counts whole, and without `--from` so does one that starts the run.
@@ -119,8 +120,13 @@ one, with no warning. The first and last readings that are measured are never pa
 
 Once spikes are left out, a run is rejected if its first reading is more than 2% lighter than the
 next, or its last is more than 2% heavier than the one before, where the two are at most 10 °C
-apart. A first reading that's too heavy, or a last that's too light, can't be told from a real loss,
-and goes into the total.
+apart.
+
+It's also rejected if its range's first reading is a high spike, or its last is a low one, judged by
+the two neighbors in the file. The 2% is of the range's first reading as it stands. The reasons are
+`the first reading is too heavy` and `the last reading is too light`, each with its line. A file's
+own first and last readings are never spikes. If they're too heavy or too light in this way, that
+can't be told from a real loss, and goes into the total.
 
 ## How steps are measured
 
@@ -198,7 +204,8 @@ Proved, for every input:
 - **Range.** No step starts before the range or ends after it, though rounding to a tenth can print
   it just outside. Before spikes are left out, a run's curve has just its readings in the range,
   ends included, but for a hold at `--from`, of which it has only the last. By default it has all of
-  them. That every answer is what cutting out the rest by hand would give is only tested.
+  them. It's only tested that a spike on an end rejects the run, and that every other answer is what
+  cutting out the rest by hand would give.
 - **Spikes.** Leaving out a curve's spikes keeps all the rest of its readings, in order. It never
   changes the first reading, the last or the total loss, and a curve whose mass never rises keeps
   them all. Which readings count as spikes is only tested.

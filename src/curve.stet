@@ -161,28 +161,37 @@ pub fn Curve.largest_gain(self) -> Amount {
 // A reading may differ from a close neighbor by this share of the starting mass.
 const max_jump_percent = 2
 
-// Whether the reading at `index` is far heavier than the one at `other`, and close beside it.
-fn Curve.jumps_above(self, index: Size, other: Size) -> Bool {
-  require index < @points.size, other < @points.size
+// Whether the reading `high` is far heavier than `low`, and close beside it.
+fn Curve.jumps_above(self, high: Point, low: Point) -> Bool {
   claim result
-    == ((@points[index].temperature - @points[other].temperature).abs() <= 10
-      and (@points[index].mass.units - @points[other].mass.units) * 50 > @points[0].mass.units)
+    == ((high.temperature - low.temperature).abs() <= 10
+      and (high.mass.units - low.mass.units) * 50 > @points[0].mass.units)
 
-  (high, low) = (@points[index], @points[other])
   high.is_close_to(low)
     and i128((high.mass - low.mass).units) * 100 > i128(@first().mass.units) * max_jump_percent
 }
 
+// These two judge a reading by its neighbors in `readings`, which may go beyond the curve's range.
+pub fn Curve.is_high_spike(self, readings: [Point], at: Size) -> Bool {
+  0 < at < readings.size - 1
+    and @jumps_above(readings[at], readings[at - 1])
+    and @jumps_above(readings[at], readings[at + 1])
+}
+
+pub fn Curve.is_low_spike(self, readings: [Point], at: Size) -> Bool {
+  0 < at < readings.size - 1
+    and @jumps_above(readings[at - 1], readings[at])
+    and @jumps_above(readings[at + 1], readings[at])
+}
+
 fn Curve.is_spike(self, at: Size) -> Bool {
-  0 < at < @points.size - 1
-    and ((@jumps_above(at, at - 1) and @jumps_above(at, at + 1))
-      or (@jumps_above(at - 1, at) and @jumps_above(at + 1, at)))
+  @is_high_spike(@points, at) or @is_low_spike(@points, at)
 }
 
 // Either of these would shrink the total loss, and with it the steps.
-pub fn Curve.starts_too_light(self) -> Bool { @jumps_above(1, 0) }
+pub fn Curve.starts_too_light(self) -> Bool { @jumps_above(@points[1], @first()) }
 
-pub fn Curve.ends_too_heavy(self) -> Bool { @jumps_above(@points.size - 1, @points.size - 2) }
+pub fn Curve.ends_too_heavy(self) -> Bool { @jumps_above(@last(), @points[@points.size - 2]) }
 
 // This takes a Curve and not just points, so a spike's temperature has already been checked. Each
 // reading is judged by its neighbors in the whole curve, even those that are spikes themselves.

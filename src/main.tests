@@ -1221,16 +1221,25 @@ type Runs = List<List<Reading>> where 1 <= it.size <= 3
 // This is in fives of °C, so that readings often fall just on an end of the range.
 type Fives = Int where -12 <= it <= 40
 
-// Returns the temperature and the text of each row of a run that heats up from -50 °C.
-fn rows_from(readings: [Reading]) -> List<(Int, Text)> {
-  var rows = List<(Int, Text)>(), temperature = -50, mass = Amount(10)
+// Returns the temperature and the mass in each row of a run that heats up from -50 °C.
+fn rows_from(readings: [Reading]) -> List<(Int, Amount)> {
+  var rows = List<(Int, Amount)>(), temperature = -50, mass = Amount(10)
   for reading in readings {
-    rows.push((temperature, "{temperature},{mass + Amount(reading.fault else 0)}"))
+    rows.push((temperature, mass + Amount(reading.fault else 0)))
     temperature += reading.rise * if reading.is_close { 5 } else { 10 }
     mass -= Amount(0.1) * reading.lost
   }
 
-  rows + [(temperature, "{temperature},{mass}"), (temperature + 5, "{temperature + 5},{mass}")]
+  rows + [(temperature, mass), (temperature + 5, mass)]
+}
+
+// Whether the first of the rows that are `inside` is a high spike, or the last is a low one.
+fn has_spike_on_end(rows: [(Int, Amount)], inside: [Int]) -> Bool {
+  (some(first), some(last)) = (inside.first(), inside.last()) else return false
+  [(first, 1), (last, -1)].any(((at, sign)) => [at - 1, at + 1].all(beside => {
+    (temperature, mass) = rows.get(beside) else return false
+    (temperature - rows[at].0).abs() <= 10 and (rows[at].1 - mass) * sign * 50 > rows[first].1
+  }))
 }
 
 test "a range gives the same answers as cutting the other rows out of every file" (
@@ -1246,15 +1255,24 @@ test "a range gives the same answers as cutting the other rows out of every file
   with_tool(() => {
     for index, readings in runs {
       rows = rows_from(readings)
-      write_file("whole/{index}", run_of(rows.map(row => row.1).join(" ")))
+      texts = rows.map(((temperature, mass)) => "{temperature},{mass}")
 
-      // A row that's cut leaves a blank line, so the others keep their numbers. Whatever was lost
-      // during a hold at --from is cut too.
+      // Whatever was lost during a hold at --from is cut too.
       start = rows.find_last_where(row => row.0 == low) else 0
-      kept = List.filled_by(rows.size, at => {
-        if at >= start and low <= rows[at].0 <= high { rows[at].1 } else { "" }
-      })
+      indexes = List.filled_by(rows.size, at => at)
+      inside = indexes.filter(at => at >= start and low <= rows[at].0 <= high)
 
+      // Cutting would hide a spike on an end, so such a run is tried alone, and is blank here.
+      if low < high and has_spike_on_end(rows, inside) {
+        write_file("spiked/a", run_of(texts.join(" ")))
+        expect run_command("spiked --jobs 1{options}").exit_code == 1
+        for folder in ["whole", "cut"] { write_file("{folder}/{index}", "") }
+        continue
+      }
+
+      // A row that's cut leaves a blank line, so the others keep their numbers.
+      kept = indexes.map(at => if inside.has(at) { texts[at] } else { "" })
+      write_file("whole/{index}", run_of(texts.join(" ")))
       write_file("cut/{index}", run_of(kept.join(" ")))
     }
 

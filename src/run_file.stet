@@ -24,7 +24,9 @@ pub type Problem =
   | too_few_in_range
   | no_starting_mass
   | first_too_light(line: Int)
+  | first_too_heavy(line: Int)
   | last_too_heavy(line: Int)
+  | last_too_light(line: Int)
 
 pub fn Problem.message(self) -> Text {
   match self {
@@ -40,7 +42,9 @@ pub fn Problem.message(self) -> Text {
     :too_few_in_range => "too few readings in the range"
     :no_starting_mass => "the first mass isn't above zero"
     :first_too_light(line) => "the first reading is too light (line {line})"
+    :first_too_heavy(line) => "the first reading is too heavy (line {line})"
     :last_too_heavy(line) => "the last reading is too heavy (line {line})"
+    :last_too_light(line) => "the last reading is too light (line {line})"
   }
 }
 
@@ -53,8 +57,7 @@ pub fn parse(text: Str, range: Range = Range {}) -> Run {
   rows = read_table(table_text, comments.size)
   measured = check_rows(rows, range)
   kept = measured.without_spikes()
-  if kept.starts_too_light() { fail Problem.first_too_light(rows.lines_in(range).0) }
-  if kept.ends_too_heavy() { fail Problem.last_too_heavy(rows.lines_in(range).1) }
+  check_ends(rows, range, kept)
   Run { material, curve: kept, left_out: measured.points.size - kept.points.size }
 }
 
@@ -110,10 +113,14 @@ fn trim_name(value: Str) -> Str {
 // they're those above it.
 type Rows { points: List<Point> = [], lines: List<Int> = [], problem: Problem? = none }
 
-// Returns the lines of the first and last readings in the range.
-fn Rows.lines_in(self, range: Range) -> (Int, Int) {
-  (first, last) = range.ends_in(@points)
-  (@lines[first], @lines[last])
+// The first and last readings in the range give the starting mass and the total loss, so a bad one
+// can't just be left out. `kept` is the range's curve without its spikes.
+fn check_ends(rows: Rows, range: Range, kept: Curve) {
+  (first, last) = range.ends_in(rows.points)
+  if kept.starts_too_light() { fail Problem.first_too_light(rows.lines[first]) }
+  if kept.is_high_spike(rows.points, first) { fail Problem.first_too_heavy(rows.lines[first]) }
+  if kept.ends_too_heavy() { fail Problem.last_too_heavy(rows.lines[last]) }
+  if kept.is_low_spike(rows.points, last) { fail Problem.last_too_light(rows.lines[last]) }
 }
 
 // A fall in temperature comes before the table's problem in the file, so it's reported first.

@@ -322,7 +322,7 @@ test "a hold at the range's start is still checked, and its last reading is the 
   expect parse(with_rows("100,10\n100,9\n105,10\n200,8\n"), middle) fails :first_too_light(4)
 }
 
-test "a bad reading at an end of the range is no spike, and is reported with the file's line" {
+test "a bad reading at an end of the range isn't left out, and is reported with the file's line" {
   expect parse(with_rows("95,10\n\n100,9\n105,10\n200,8\n"), middle) fails :first_too_light(5)
   expect parse(with_rows("25,10\n100,10\n195,8\n200,9\n205,8\n"), middle) fails :last_too_heavy(6)
 }
@@ -373,4 +373,22 @@ fn stands_out(readings: [(Int, Amount)], at: Size, sign: Int, whole: Amount) -> 
   [readings[at - 1], readings[at + 1]].all(((temperature, mass)) => {
     (temperature - readings[at].0).abs() <= 10 and (readings[at].1 - mass) * sign * 50 > whole
   })
+}
+
+test "every other reason comes before a spike on an end of the range" {
+  expect parse(with_rows("95,10\n100,15\n105,10\n200,8\n199,8\n"), middle) fails :cools(4, 7)
+  expect parse(with_rows("95,10\n100,15\n105,10\n200,8\n300,x\n"), middle) fails :bad_mass(7)
+  expect parse(with_rows("95,10\n100,15\n105,10\n"), Range {
+    from: 99,
+    to: 101,
+  }) fails :too_few_in_range
+}
+
+test "at a hold, the range's first reading is judged by the one before it in the hold" {
+  expect parse(with_rows("25,10\n100,9\n100,10\n105,9\n200,8\n"), middle) fails :first_too_heavy(5)
+  expect parse(with_rows("95,9\n100,11\n100,10\n105,9\n200,8\n"), middle).curve.total_loss() == 2
+}
+
+test "a file's own first and last readings are never spikes" {
+  expect parse(with_rows("100,15\n105,10\n195,8\n200,1\n"), middle).curve.total_loss() == 14
 }
