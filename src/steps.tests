@@ -419,6 +419,82 @@ test "on a clean curve, raising the minimum only drops the steps that are below 
   expect found.map(step => (step.onset, step.end)) == large.map(step => (step.onset, step.end))
 }
 
+// After a flat `plateau` of so many °C, the mass changes by `loss` mg over `width` °C.
+data Piece { plateau: Short, width: Short, loss: PieceLoss, is_rounded: Bool, is_gain: Bool }
+type Short = Int where 0 <= it <= 40
+type PieceLoss = Int where 1 <= it <= 12
+type Pieces = List<Piece> where it.size <= 6
+type Quarters = Int where 1 <= it <= 8
+
+fn lost_in(pieces: [Piece], temperature: F64) -> F64 {
+  var lost = 0.0, start = 50.0
+  for index, piece in pieces {
+    start += F64(piece.plateau)
+    along = ((temperature - start) / max(F64(piece.width), 0.001)).clamp(0.0, 1.0)
+    done = if piece.is_rounded { along * along * (3.0 - 2.0 * along) } else { along }
+
+    // The sizes differ, since a curve that only has equal sudden drops is a coarse balance's.
+    size = F64(piece.loss) * (1.0 + F64(index) / 16.0)
+    lost += done * if piece.is_gain { -size / 4.0 } else { size }
+    start += F64(piece.width)
+  }
+
+  lost
+}
+
+fn expect_only_smaller_dropped(clean: Curve, settings: Settings) {
+  steps = find(clean, Settings { ..settings, min_loss: 1 })
+  expect find(clean, settings) == steps.filter(
+    step => Percent(100).units * i128(step.loss.units)
+      >= i128(settings.min_loss.units) * clean.first().mass.units
+  )
+}
+
+test "whatever a clean, dense curve's shape, raising the minimum only drops the smaller steps" (
+  pieces: Pieces,
+  gap: Quarters,
+  is_uneven: Bool,
+  window: NarrowWindow,
+  minimum: Small,
+) {
+  clean = Curve(List.filled_by(2400 / gap, at => {
+    temperature = (F64(at) + if is_uneven { F64(at % 3) / 4.0 } else { 0.0 }) * F64(gap) / 4.0
+    point_at(temperature, 100.0 - lost_in(pieces, temperature))
+  }))
+
+  expect_only_smaller_dropped(clean, Settings { window: F64(window), min_loss: Percent(minimum) })
+}
+
+test "equal sudden drops stay apart if each is as large as the minimum" {
+  (count, loss, min_loss) = each((4, 10.0, Percent(9)), (12, 6.0, 5), (30, 3.0, 2.9))
+  stairs = Curve(List.filled_by(600, degrees => {
+    point_at(F64(degrees), 100.0 - loss * F64(((degrees - 50) / 8).clamp(0, count)))
+  }))
+
+  expect find(stairs, usual).size == count
+  expect_only_smaller_dropped(stairs, Settings { ..usual, min_loss })
+}
+
+// This is in tenths of a mg.
+type Tick = Int where 2 <= it <= 20
+
+test "on a coarse balance, raising the minimum keeps its ticks from splitting a step" (
+  tick: Tick,
+  loss: Loss,
+  scale: Width,
+  gap: Quarters,
+) {
+  reaction = Reaction { peak: 500.0, scale: F64(scale), loss: F64(loss) }
+  resolution = F64(tick) / 10.0
+  coarse = Curve(List.filled_by(4000 / gap, at => {
+    temperature = F64(at * gap) / 4.0
+    point_at(temperature, 100.0 - (reaction.lost_by(temperature) / resolution).round() * resolution)
+  }))
+
+  [step] = find(coarse, Settings { ..usual, min_loss: 5 }) else panic("one step")
+  expect (F64(step.loss) - reaction.loss).abs() <= 3.0 * resolution
+}
+
 test "on a noisy curve, raising the minimum keeps the noise from splitting a step" {
   reaction = Reaction { peak: 500.0, scale: 60.0, loss: 30.0 }
   noisy = Experiment { reactions: [reaction], readings: 400, noise: 2.0 }.curve()
