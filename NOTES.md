@@ -21,6 +21,7 @@ None.
 10. A curve's steps fall into groups in their own order.
 11. No step starts before `--from`, or ends after `--to`.
 12. With neither option, a run is measured from all of its readings.
+13. Raising `--min-loss` above 1 on a clean, dense curve only drops the smaller steps.
 
 ## Other rules
 - With `--from` or `--to`, a run's start, end, first and last readings, starting mass and range are
@@ -34,10 +35,12 @@ None.
   those two, so a curve that goes from 100 to 80 and back up to 90 has a step of 10, and one that
   ends heavier than it began has none.
 - Mass that's lost, regained much later and lost again goes to the earlier step, so the later one
-  can shrink or vanish.
+  can shrink or vanish. On a clean, dense curve that's so even if a `--min-loss` above 1 drops the
+  earlier one.
 - A loss that never peaks is no step, and shows only in the total.
 - Noise has no option of its own. `--min-loss` limits how much is taken for noise, so a very low one
-  can break a noisy step into many, and a high one can merge steps in a noisy or sparse curve.
+  can break a noisy step into many, and a high one can merge steps in a noisy, coarse or sparse
+  curve.
 - A fault's index starts at 0, for the first row of data, and names the point that's colder than the
   one before. The message gives the line of the file too.
 - A run's file has the format that README.md gives.
@@ -47,8 +50,8 @@ None.
 - A step counts if its measured loss is exactly `--min-loss`. That loss is good to 11 digits of the
   starting mass, but leaves out the step's faintest tails, so it can be a little short of the truth.
 - Wiggles count as noise up to five times the readings' scatter, but never above a quarter of
-  `--min-loss`. They always do up to a twentieth of it, or 0.05% of the mass if that's less. So on a
-  clean, dense curve, raising `--min-loss` above 1 only drops the smaller steps.
+  `--min-loss`. They always do up to a twentieth of it, or 0.05% of the mass if that's less. On a
+  clean, dense curve, a `--min-loss` above 1 counts as 1 for this.
 - Mass that's back within the window plus 20 °C of a drop's steepest point isn't counted as lost.
 - One wrong reading on a plateau changes no step, within the limits that README.md gives. A fault
   beyond those can make a step, or change one.

@@ -153,6 +153,13 @@ late, by up to a quarter of the window, so only compare onsets that were found w
 Noise narrows a step that's broad and shallow. With 0.05% of noise, the onset of a 5% step that's
 200 °C wide comes about 20 °C late by default, and about right at `--window 40`.
 
+Raising `--min-loss` above 1 allows for more noise, which can merge close steps. But on a clean,
+dense curve it only drops the smaller steps, however sharp the corners are. *Dense* means at least
+40 readings, at most 5 °C apart on average. *Clean* means that the noise has a standard deviation
+under about 0.06% of the starting mass, and that the balance's ticks are at most 0.1%. Sudden drops
+pass for ticks if there are twenty or so, or four equal ones where every change is a multiple of
+theirs. They don't if they're over 2.5% and at least `--min-loss`, and the mass never rises.
+
 ## Groups, and curves to check
 
 These work from onsets and percentages as the Steps table prints them. Average onsets round half up
@@ -197,6 +204,8 @@ Proved, for every input:
   the run's temperatures. Each loses at least `--min-loss` of the starting mass, and together they
   lose no more than the curve's total loss. That the real steps are found, and measured accurately,
   is only tested.
+- **Raising the minimum.** On a curve that's judged clean and dense, a `--min-loss` above 1 gives just
+  the default's steps that lose that much. Which curves are judged so is only tested.
 - **Cooling.** A run whose temperature falls is rejected with the index of the first fall, unless a
   bad row comes first. That holds at a spike, and outside the range. Readings that never cool make a
   curve, as long as those in the range heat up and start with some mass. The run can still be
@@ -209,6 +218,8 @@ Proved, for every input:
 - **Spikes.** Leaving out a curve's spikes keeps all the rest of its readings, in order. It never
   changes the first reading, the last or the total loss, and a curve whose mass never rises keeps
   them all. Which readings count as spikes is only tested.
+- **Blips.** Passing over them never changes the first reading, the last or the total loss. Which
+  readings are passed over is only tested.
 - **Tallies.** A material's tally counts just the curves that were added for it, each one whole,
   with all its steps and their onsets. Only the runs add to the tallies, and the final ones are read
   after every run is done.
@@ -238,8 +249,8 @@ prove safe are checked at run time, and would stop the program.
 Only tested:
 - That the steps found are the real ones, and their numbers are accurate. They're compared with
   made-up curves whose answers are known, but not with an instrument's. Those have symmetric and
-  lopsided steps, noise, drift, sloping plateaus, brief and gradual buoyancy, bad readings, steps
-  that are near an end or cut off, and windows from 0 to 150 °C.
+  lopsided steps, noise, drift, sloping plateaus, brief and gradual buoyancy, bad readings, coarse
+  balances, steps that are near an end or cut off, and windows from 0 to 150 °C.
 - Listing the folder's runs, reading their rows, and numbering their lines.
 - That a run reads the same once a spreadsheet has saved it. That's tried on generated files with
   padding and quotes, but not with a real spreadsheet.

@@ -66,7 +66,7 @@ fn main() -> u8 {
   }
 
   // As a default in Options, --help would show this with nine decimal places.
-  min_loss = options.min_loss else 1
+  min_loss = options.min_loss else steps.default_min_loss
   settings = Settings { window: options.window, min_loss }
   done = survey.run(folder, files, options.range(), settings, options.max_gap)
   tables = report.final_tables(done.outcomes, done.tallies, options.max_gap)

@@ -9,8 +9,30 @@ import ./curve { Amount, Curve, Point }
 const many_jogs = 20
 const few_ticks = 4
 
-// A tick may be this far from whole, since masses can be converted to another unit and rounded.
-const tick_error = 0.1
+// A tick may be off by this share, since masses can be converted to another unit and rounded.
+const tick_error = 0.02
+
+// A dense curve has this many readings or more, at most this many °C apart on average. With fewer,
+// a coarse balance or a noisy one can make too few jogs to tell.
+const min_dense_readings = 40
+const max_dense_degrees = 5
+
+// Noise up to this level is within what's allowed for by default.
+const max_clean_level = 0.001
+
+// Drops up to this size are ticks, if there are enough of them, even where they could be steps.
+const max_usual_tick = 0.025
+
+// Whether a curve is clean and dense. If its mass never rises, sudden drops of at least
+// `min_fraction` of the starting mass are steps, however many there are.
+pub fn is_clean(curve: Curve, min_fraction: F64) -> Bool {
+  (readings, span) = (curve.points.size, curve.last().temperature - curve.first().temperature)
+  if readings < min_dense_readings or F64(span) > F64(max_dense_degrees * readings) { return false }
+
+  found = level(curve)
+  found <= max_clean_level
+    or (found > max_usual_tick and found >= min_fraction and curve.largest_gain() == 0)
+}
 
 // Returns the size of a typical jog as a fraction of the starting mass, or 0 if they aren't noise.
 // That's about one and a half standard deviations of random noise, or one tick of a coarse balance.
@@ -44,7 +66,7 @@ fn moves_in_ticks(points: [Point], jogs: [Amount], tick: Amount) -> Bool {
   var singles = 0
   for at in 0..points.size - 1 {
     ticks = F64(change_at(points, at)) / F64(tick)
-    if (ticks - ticks.round()).abs() > tick_error { return false }
+    if (ticks - ticks.round()).abs() > tick_error * ticks.abs() { return false }
 
     is_single = (F64(jogs[at]) / F64(tick) - 1.0).abs() <= tick_error
     if is_single and [at - 1, at, at + 1].all(near => change_at(points, near) <= 0) { singles += 1 }

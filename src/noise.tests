@@ -40,3 +40,9 @@ test "uneven spacing isn't noise" {
   line = degrees.map(at => Point { temperature: Temperature(at), mass: Mass(500 - at) })
   expect level(Curve(line)) == 0.0
 }
+
+test "a curve is clean only if it's dense enough to show its noise" {
+  (readings, gap, expected) = each((40, 5, true), (39, 5, false), (100, 6, false))
+  flat = List.filled_by(readings, at => Point { temperature: Temperature(gap * at), mass: 100 })
+  expect is_clean(Curve(flat), 0.05) == expected
+}

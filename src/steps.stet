@@ -1,6 +1,7 @@
 // Turns the peaks in a curve's rate of loss into steps, each with an onset, an end and a mass lost.
 import ./blips
 import ./curve { Amount, Curve, Degrees, Mass, Temperature }
+import ./noise
 import ./peaks { Peak }
 import ./plateaus
 import ./smoothing { Window }
@@ -12,6 +13,8 @@ pub type Percent = Decimal(9) where 0 < it <= 100, "must be above 0, and at most
 
 // `min_loss` is the smallest loss that counts as a step, as a percentage of the starting mass.
 pub data Settings { window: Window, min_loss: Percent }
+
+pub const default_min_loss: Percent = 1
 
 // Mass that's back this many °C after a drop's steepest point, plus the window, was never lost.
 // It's enough for one bad reading in a run that has one every 10 °C.
@@ -47,10 +50,43 @@ pub fn find(curve: Curve, settings: Settings) -> List<Step> {
     step.loss.units * Percent(100).units >= settings.min_loss.units * curve.points[0].mass.units
   }
 
+  // A higher minimum allows for more noise, which would only blur a clean curve. And the steps that
+  // it drops mustn't leave their mass to later ones.
   steady = blips.pass_over(curve)
-  levels = smoothing.smooth(steady, settings.window)
+  var sought = settings
+  if settings.min_loss > default_min_loss
+      and noise.is_clean(steady, fraction_of(settings.min_loss)) {
+    sought.min_loss = default_min_loss
+  }
+
+  search(steady, sought)
+    .filter(step => is_at_least(step.loss, settings.min_loss, curve.first().mass))
+}
+
+// On a clean, dense curve, raising the minimum above the default only drops the smaller steps.
+pub proof fn raising_only_drops(curve: Curve, window: Window, min_loss: Percent) {
+  require min_loss >= default_min_loss
+  require noise.is_clean(blips.pass_over(curve), fraction_of(min_loss))
+  claim find(curve, Settings { window, min_loss })
+    == find(curve, Settings { window, min_loss: default_min_loss }).filter(step => {
+      step.loss.units * Percent(100).units >= min_loss.units * curve.points[0].mass.units
+    })
+}
+
+fn search(curve: Curve, settings: Settings) -> List<Step> {
+  claim result.sum(step => step.loss) <= curve.total_loss()
+  claim every step in result {
+    curve.first().temperature <= step.onset <= step.end <= curve.last().temperature
+      and is_at_least(step.loss, settings.min_loss, curve.first().mass)
+  }
+
+  claim every j in 0..result.size {
+    every i in 0..j { result[i].end <= result[j].onset }
+  }
+
+  levels = smoothing.smooth(curve, settings.window)
   min_span = cells_in(curve, plateaus.min_span_degrees)
-  found = peaks.find(levels, noise_allowance(steady, F64(settings.min_loss) / 100.0), min_span)
+  found = peaks.find(levels, noise_allowance(curve, fraction_of(settings.min_loss)), min_span)
 
   // If a curve also gains mass, its drops add up to more than its total loss. So a step only counts
   // mass that's still gone at the end of the run, and that no earlier step has counted.
@@ -90,6 +126,8 @@ fn cells_in(curve: Curve, degrees: F64) -> Size {
   (degrees / smoothing.cell_width(curve)).to_int_clamped(0, smoothing.cell_count)
 }
 
+fn fraction_of(share: Percent) -> F64 { F64(share) / 100.0 }
+
 fn is_at_least(loss: Amount, share: Percent, whole: Mass) -> Bool {
   i128(loss.units) * Percent(100).units >= i128(share.units) * whole.units
 }
@@ -97,7 +135,7 @@ fn is_at_least(loss: Amount, share: Percent, whole: Mass) -> Bool {
 // Returns how large a wiggle to ignore. Too much would hide a small step beside a large one, so it
 // follows the curve's own scatter. The lower limit is for noise that scatter misses, such as a
 // slow wobble. It stops rising at `max_wobble`, or a high minimum would blur a clean curve's large
-// steps. The upper one is for sparse curves, whose real bends look like scatter.
+// steps. The upper one is for sparse curves and sharp corners, whose real bends look like scatter.
 fn noise_allowance(curve: Curve, min_fraction: F64) -> F64 {
   (5.0 * smoothing.scatter(curve)).clamp(min(min_fraction / 20.0, max_wobble), min_fraction / 4.0)
 }

@@ -471,7 +471,7 @@ test "equal sudden drops stay apart if each is as large as the minimum" {
     point_at(F64(degrees), 100.0 - loss * F64(((degrees - 50) / 8).clamp(0, count)))
   }))
 
-  expect find(stairs, usual).size == count
+  expect find(stairs, Settings { window: 0.0, min_loss }).size == count
   expect_only_smaller_dropped(stairs, Settings { ..usual, min_loss })
 }
 
