@@ -270,6 +270,36 @@ fn material_in(comments: Str) -> Text {
   parse("{comments}\ntemperature,mass\n25,10\n30,9").material
 }
 
+table Mark | text: Str {
+  letter   | "x"
+  space    | " "
+  quote    | "\""
+  comma    | ","
+}
+
+// Any cell may be quoted. It has to be if it has a comma, or starts with a quote mark.
+data Cell { marks: List<Mark>, is_quoted: Bool }
+
+test "a material's name is the same however its cells are quoted" (
+  cells: List<Cell>,
+  is_windows: Bool,
+) {
+  var written = "# material: A", values: List<Text> = [written]
+  for cell in cells {
+    value = cell.marks.map(mark => mark.text).join("")
+    needs_quotes = cell.is_quoted or value.has(',') or value.starts_with("\"")
+    written += ",{if needs_quotes { quoted(value) } else { value }}"
+    values.push(value)
+  }
+
+  var writer = csv.Writer.for_programs(',', line_ending: if is_windows { :crlf } else { :lf })
+  writer.write_row(values)
+
+  name = values.join(",").trim_prefix("# material:").trim_chars(ascii_set(" ,"))
+  expect material_in(written) == name
+  expect material_in(writer.take_text()) == name
+}
+
 test material_in {
   "# material: Gypsum , ,\u{a0},"          => "Gypsum"
   "# material: ,Nylon 6, 6"                => ",Nylon 6, 6"
