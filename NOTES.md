@@ -85,6 +85,8 @@ None.
   are rounded to nine places too.
 - Material names have to match exactly, apart from spaces around them and commas at their end. So Co
   isn't CO, and an accent that's encoded another way makes another material.
+- A cell in a comment is properly quoted only if its quotes touch the commas or the line's end. A
+  comment whose first cell is quoted has to be valid CSV throughout, as a row does.
 - Above the headings, a line of commas and spaces is blank. Among the rows, it can have no spaces.
 - A row needs as many cells as the headings, padding included. A spreadsheet evens out a row that
   was too short or too long, which is then judged by its temperature and mass alone.

@@ -78,8 +78,11 @@ headings, are ignored.
 A spreadsheet may save the file again. Commas and spaces are dropped from the end of the material's
 name, and a line of only commas is a blank line, anywhere. Above the headings, a quoted first cell
 that begins with `#` is a comment, and takes in the cells after it, joined by commas. So both
-`"# material: Nylon 6,6",` and `"# material: Nylon 6",6` name Nylon 6,6. Otherwise names have to
-match exactly.
+`"# material: Nylon 6,6",` and `"# material: Nylon 6",6` name Nylon 6,6.
+
+In a comment that starts with `#`, a later cell that's properly quoted on that line is read as CSV
+reads it, so `# material: PVC pipe," 1/2"""` names `PVC pipe, 1/2"`. Any other quote mark is just
+part of the comment, as in `# material: Tube,"5 mm`. Otherwise names have to match exactly.
 
 ## Measuring a range
 

@@ -79,13 +79,47 @@ fn split_comments(text: Str) -> (List<Text>, Str) {
 // spreadsheet splits a line into cells at its commas, pads it with more, and may quote any cell.
 fn next_comment(text: Str) -> (Text, Size)? {
   line = text.cut('\n').0
-  if line.starts_with("#") or line.split(',').all(cell => cell.is_blank()) { return (line, 1) }
+  if line.starts_with("#") { return (unquote_cells(line.trim_suffix("\r")), 1) }
+  if line.split(',').all(cell => cell.is_blank()) { return (line, 1) }
   if not line.starts_with("\"#") { return none }
 
   // A row that isn't valid is left to be read as the headings.
   var reader = csv.reader(text, ',')
   _ = reader.next() catch _ { return none }
   (reader.row.join(","), 1 + reader.row.sum(cell => cell.count("\n")))
+}
+
+// Returns the line with its properly quoted cells as CSV reads them. A person may have typed it, so
+// any other quote mark is just text, though csv.reader would refuse it or run on to the next line.
+fn unquote_cells(line: Str) -> Text {
+  var cells = List<Text>(), rest: Str? = line
+  while rest is some(text) {
+    if quoted_cell(text) is some((cell, after)) {
+      cells.push(cell)
+      rest = after
+    } else {
+      (cell, after) = text.cut(',')
+      cells.push(cell)
+      rest = after
+    }
+  }
+
+  cells.join(",")
+}
+
+// Returns the properly quoted cell that starts the text, and what follows its comma, if it has one.
+fn quoted_cell(text: Str) -> (Text, Str?)? {
+  var cell = "", rest = try text.strip_prefix("\"")
+  loop {
+    (piece, after_quote) = rest.cut('"')
+    cell += piece
+    rest = try after_quote
+    if rest.is_empty() { return (cell, none) }
+    if rest.strip_prefix(",") is some(after) { return (cell, after) }
+
+    rest = try rest.strip_prefix("\"")
+    cell += "\""
+  }
 }
 
 // The name keeps its case, since Co and CO are different materials.

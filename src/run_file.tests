@@ -308,6 +308,10 @@ test material_in {
   "\"# material: Gypsum\",batch 7"         => "Gypsum,batch 7"
   "\"# material: Nylon 6\",6"              => "Nylon 6,6"
   "\"# material: Nylon 6\",\"6\",,"        => "Nylon 6,6"
+  "# material: Tube,\"5 mm\n# note: 2\""   => "Tube,\"5 mm"
+  "# material: Tube,\"5\" mm"              => "Tube,\"5\" mm"
+  "# material: Tube, \"5 mm\""             => "Tube, \"5 mm\""
+  "# material: Tube,\"5 mm,\"gray\""       => "Tube,\"5 mm,gray"
   "\"# see\",# material: A\n# material: B" => "B"
 }
 
