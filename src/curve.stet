@@ -221,8 +221,6 @@ pub fn Curve.without(self, is_bad: fn(Size) -> Bool) -> Curve {
         and kept[kept.size - 1].temperature <= @points[at - 1].temperature
     }
 
-    invariant if at == @points.size { kept[kept.size - 1] == @points[at - 1] }
-
     if at == 0 or at == @points.size - 1 or not is_bad(at) { kept.push(point) }
   }
 

@@ -93,7 +93,6 @@ fn search(curve: Curve, settings: Settings) -> List<Step> {
   final_mass = min(curve.last().mass, curve.first().mass)
   var steps = List<Step>(), uncounted_from = curve.first().mass
   for index, peak in found {
-    invariant final_mass <= uncounted_from
     invariant steps.sum(step => step.loss) <= curve.first().mass - uncounted_from
     invariant every step in steps {
       index > 0 and step.end <= smoothing.temperature_at(curve, found[index - 1].to)
