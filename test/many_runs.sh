@@ -45,3 +45,12 @@ STET_CORES=4 "$PROGRAM" runs --from 400 --to 900 > ranged
 sed -n '/^Summary$/,/^$/p' ranged |
   awk '$2 ~ /^[0-9]+$/ { groups++; if (($4 - 670) ^ 2 < 0.25 && ($7 - 37.5) ^ 2 < 0.01) curves += $3 }
     END { exit groups != 5 || curves != 1001 }' || { tail -20 ranged; exit 1; }
+
+# A reading that's 1.5% high on the long run's last plateau changes nothing, even unsmoothed. Nor
+# does a higher minimum, since the run is clean and both its steps are larger.
+mkdir long blip
+mv runs/0-long.csv long/a.csv
+awk -F, 'NR == 900000 { $0 = $1 "," ($2 + 0.15) } { print }' long/a.csv > blip/a.csv
+"$PROGRAM" long --window 0 > long_out
+"$PROGRAM" blip --window 0 --min-loss 5 > blip_out
+cmp long_out blip_out
