@@ -1,7 +1,11 @@
 # Notes
 
 ## Open questions
-None.
+- **Should a stray quote mark in a row be read as text?** A note such as `1/2"` rejects the run as
+  bad CSV, as it does in a comment whose first cell is quoted. A spreadsheet mends the quoting, so
+  the saved run counts, in spite of rule 8.
+- **Are equal sudden drops steps, or a coarse balance's ticks?** The two files can be just alike.
+  Four or more are taken for ticks, within README.md's limits, so rule 13 doesn't cover them.
 
 ## Rules that must always hold
 1. The steps of a curve are listed in order of temperature, and never overlap.

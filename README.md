@@ -165,9 +165,9 @@ theirs. They don't if they're over 2.5% and at least `--min-loss`, and the mass 
 
 ## Groups, and curves to check
 
-These work from onsets and percentages as the Steps table prints them. Average onsets round half up
-to tenths, and percentages down to hundredths. The median of an even count is the lower middle
-value.
+These work from onsets and percentages as the Steps table prints them. Average onsets round to
+tenths, with a half away from zero, and percentages down to hundredths. The median of an even count
+is the lower middle value.
 
 A material's steps are sorted by onset, then by step number, and those that tie on both stay
 together. The list is cut wherever neighboring onsets are more than `--match` apart. While a piece
@@ -207,8 +207,8 @@ Proved, for every input:
   the run's temperatures. Each loses at least `--min-loss` of the starting mass, and together they
   lose no more than the curve's total loss. That the real steps are found, and measured accurately,
   is only tested.
-- **Raising the minimum.** On a curve that's judged clean and dense, a `--min-loss` above 1 gives just
-  the default's steps that lose that much. Which curves are judged so is only tested.
+- **Raising the minimum.** On a curve that's judged clean and dense, a `--min-loss` above 1 gives
+  just the default's steps that lose at least that much. Which curves are judged so is only tested.
 - **Cooling.** A run whose temperature falls is rejected with the index of the first fall, unless a
   bad row comes first. That holds at a spike, and outside the range. Readings that never cool make a
   curve, as long as those in the range heat up and start with some mass. The run can still be

@@ -1,5 +1,9 @@
 # Reviews
 
+These say what was so when they were written. The three bugs below have since been fixed, apart from
+the second review's b.csv, whose fault lasts for two readings. The owner has decided the first
+review's cases 1, 2 and 7. README.md and NOTES.md say what holds today.
+
 ## 2027-01-07, a second look
 
 Two bugs, both in finding steps. The review below this one still stands, and its bug isn't fixed.
