@@ -1,12 +1,5 @@
 # Notes
 
-## Open questions
-- **Should a stray quote mark in a row be read as text?** A note such as `1/2"` rejects the run as
-  bad CSV, as it does in a comment whose first cell is quoted. A spreadsheet mends the quoting, so
-  the saved run counts, in spite of rule 8.
-- **Are equal sudden drops steps, or a coarse balance's ticks?** The two files can be just alike.
-  Four or more are taken for ticks, within README.md's limits, so rule 13 doesn't cover them.
-
 ## Rules that must always hold
 1. The steps of a curve are listed in order of temperature, and never overlap.
 2. The steps of a curve never lose more between them than the curve lost in all.
@@ -19,13 +12,14 @@
 7. Leaving a spike out, or passing over a blip, never hides a fall in temperature, moves its index,
    or changes the total loss.
 8. A run saved again by a spreadsheet, with padding commas and quoted comments, gives the same
-   answers.
+   answers, unless a stray quote mark in a row or after a quoted first cell had rejected it.
 9. Every counted step is in exactly one group of its own material, and no group has two steps of one
    curve.
 10. A curve's steps fall into groups in their own order.
 11. No step starts before `--from`, or ends after `--to`.
 12. With neither option, a run is measured from all of its readings.
-13. Raising `--min-loss` above 1 on a clean, dense curve only drops the smaller steps.
+13. Raising `--min-loss` above 1 on a clean, dense curve only drops the smaller steps. A curve whose
+    sudden drops pass for a coarse balance's ticks, within README.md's limits, isn't clean.
 
 ## Other rules
 - With `--from` or `--to`, a run's start, end, first and last readings, starting mass and range are

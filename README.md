@@ -200,6 +200,14 @@ temperatures, ends included, span the group's average onset.
 
 Step numbers are the curve's own. A file's reasons go group by group, with the last two at the end.
 
+## Known limits
+
+- A stray quote mark in a row, as in the note `1/2" pan`, rejects the run. So does one in a comment
+  whose first cell is quoted. A spreadsheet mends the quoting, so the run counts once it has been
+  saved again.
+- Four or more equal sudden drops look just like a coarse balance's ticks, and are taken for them
+  within the limits above. A high `--min-loss` can then merge them.
+
 ## What's proved, and what's only tested
 
 Proved, for every input:
