@@ -1,11 +1,11 @@
 import ./curve { Amount, Mass, Temperature }
+import ./sample_curves { evenly_spaced, through }
 
 // Returns the indexes that are passed over, of readings that are 10 °C apart.
 fn passed_over(masses: [Mass]) -> List<Int> {
-  points =
-    List.filled_by(masses.size, at => Point { temperature: Temperature(10 * at), mass: masses[at] })
-  kept = pass_over(Curve(points)).points
-  List.filled_by(points.size, at => at).filter(at => not kept.has(points[at]))
+  read = evenly_spaced(masses, 10)
+  kept = pass_over(read).points
+  List.filled_by(masses.size, at => at).filter(at => not kept.has(read.points[at]))
 }
 
 test "a blip is passed over next to a step or an end, and its neighbors are kept" {
@@ -26,9 +26,8 @@ test "small steps and the valley between two close ones aren't blips" {
 }
 
 test "a run that's too short for a plateau keeps the corner of its step" {
-  corners: List<(Temperature, Mass)> = [(0, 100), (1, 100), (2, 99.4), (4, 98.2), (6, 98.2)]
-  points = corners.map(((temperature, mass)) => Point { temperature, mass })
-  expect pass_over(Curve(points)).points == points
+  short = through([(0, 100), (1, 100), (2, 99.4), (4, 98.2), (6, 98.2)])
+  expect pass_over(short).points == short.points
 }
 
 test "the top of a gain isn't a blip" {

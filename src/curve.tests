@@ -1,3 +1,5 @@
+import ./sample_curves { evenly_spaced }
+
 fn at(temperatures: [Temperature]) -> List<Point> {
   temperatures.map(temperature => Point { temperature, mass: 10 })
 }
@@ -54,12 +56,7 @@ test "the total loss is the first mass less the last, and never negative" {
 
 // Returns the masses that are kept, of readings that are 5 °C apart.
 fn kept(masses: [Mass]) -> List<Mass> {
-  Curve(List.filled_by(masses.size, at => Point {
-    temperature: Temperature(5 * at),
-    mass: masses[at],
-  }))
-    .without_spikes().points
-    .map(point => point.mass)
+  evenly_spaced(masses, 5).without_spikes().points.map(point => point.mass)
 }
 
 test "a spike is judged by the starting mass, however little of that remains" {

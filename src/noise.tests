@@ -1,13 +1,9 @@
 import random
 import ./curve { Mass, Temperature }
+import ./sample_curves { evenly_spaced }
 
 // Returns the noise of readings that are a degree apart.
-fn level_of(masses: [Mass]) -> F64 {
-  level(Curve(List.filled_by(masses.size, at => Point {
-    temperature: Temperature(at),
-    mass: masses[at],
-  })))
-}
+fn level_of(masses: [Mass]) -> F64 { level(evenly_spaced(masses, 1)) }
 
 // Each mass is read three times, so each change is a sudden drop.
 fn level_of_drops(masses: [Mass]) -> F64 { level_of(masses.flat_map(mass => [mass, mass, mass])) }
@@ -43,6 +39,5 @@ test "uneven spacing isn't noise" {
 
 test "a curve is clean only if it's dense enough to show its noise" {
   (readings, gap, expected) = each((40, 5, true), (39, 5, false), (100, 6, false))
-  flat = List.filled_by(readings, at => Point { temperature: Temperature(gap * at), mass: 100 })
-  expect is_clean(Curve(flat), 0.05) == expected
+  expect is_clean(evenly_spaced(List.filled(readings, Mass(100)), gap), 0.05) == expected
 }

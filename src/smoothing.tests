@@ -1,8 +1,5 @@
 import ./curve { Mass }
-
-fn through(corners: [(Temperature, Mass)]) -> Curve {
-  Curve(corners.map(((temperature, mass)) => Point { temperature, mass }))
-}
+import ./sample_curves { evenly_spaced, through }
 
 test "a straight line stays straight, however unevenly it was sampled" {
   line = through([(0, 20), (0.1, 19.999), (0.2, 19.998), (333, 16.67), (1000, 10)])
@@ -19,10 +16,7 @@ test "a drop during a hold is spread over the window, and no further" {
 }
 
 test "noise is averaged away" {
-  jagged = Curve(List.filled_by(1001, index => Point {
-    temperature: Temperature(index),
-    mass: [Mass(10), 10.1, 10, 9.9][index % 4],
-  }))
+  jagged = evenly_spaced(List.filled_by(1001, index => [Mass(10), 10.1, 10, 9.9][index % 4]), 1)
 
   // The noise is 1% of the mass. Two averages of 11 cells pass under a twentieth of such a wave.
   expect smooth(jagged, 10.0)[20..1980].all(level => (level - 1.0).abs() < 0.01 / 20.0)

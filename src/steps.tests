@@ -1,5 +1,6 @@
 import random
 import ./curve { Point }
+import ./sample_curves { point_at, through }
 
 const usual = Settings { window: 10.0, min_loss: 1 }
 
@@ -47,10 +48,7 @@ fn Experiment.curve(self) -> Curve {
     lost = @reactions.sum(reaction => reaction.lost_by(temperature))
     gained = @buoyancy * (1.0 - ((25.0 - temperature) / @settling).exp())
     mass = 100.0 + gained - lost - @drift * along + @noise * (2.0 * rng.float() - 1.0)
-    Point {
-      temperature: Degrees.from_float(temperature, :half_even) else panic("it's in range"),
-      mass: Amount.from_float(mass, :half_even) else panic("it's in range"),
-    }
+    point_at(temperature, mass)
   }))
 }
 
@@ -69,10 +67,6 @@ fn expect_found(
     expect (F64(step.end) - end).abs() <= degrees_off
     expect (F64(step.loss) - reaction.loss).abs() <= mass_off
   }
-}
-
-fn through(corners: [(Temperature, Mass)]) -> Curve {
-  Curve(corners.map(((temperature, mass)) => Point { temperature, mass }))
 }
 
 fn losses(corners: [(Temperature, Mass)]) -> List<Amount> {
@@ -232,10 +226,7 @@ test "a slow loss that fades is a tail only if it halves within a span" {
     mass = 100.0
       - 3.0 * (F64(degrees) - 300.0).clamp(0.0, 20.0)
       - 10.0 * (1.0 - F64(0.5).pow(past / halving))
-    Point {
-      temperature: Temperature(degrees),
-      mass: Amount.from_float(mass, :half_even) else panic("it's in range"),
-    }
+    point_at(F64(degrees), mass)
   }))
 
   [step] = find(fading, usual) else panic("one step")
@@ -414,9 +405,7 @@ test "on a clean curve, raising the minimum only drops the steps that are below 
   })
 
   clean = Experiment { reactions }.curve()
-  large = find(clean, usual).filter(step => step.loss * 100 >= clean.first().mass * minimum)
-  found = find(clean, Settings { ..usual, min_loss: Percent(minimum) })
-  expect found.map(step => (step.onset, step.end)) == large.map(step => (step.onset, step.end))
+  expect_only_smaller_dropped(clean, Settings { ..usual, min_loss: Percent(minimum) })
 }
 
 // After a flat `plateau` of so many °C, the mass changes by `loss` mg over `width` °C.
@@ -590,12 +579,8 @@ test "on a clean curve, a small step is found close to the start or to a large s
 }
 
 test "a slow wobble, which doesn't show as scatter, doesn't split a steady loss into steps" {
-  wobbly = Curve(List.filled_by(2001, index => Point {
-    temperature: Degrees(index).div(2, :down),
-    mass: Amount.from_float(
-      100.0 - F64(index) / 100.0 + 0.02 * (F64(index) / 40.0).sin(),
-      :half_even,
-    ) else panic("it's in range"),
+  wobbly = Curve(List.filled_by(2001, index => {
+    point_at(F64(index) / 2.0, 100.0 - F64(index) / 100.0 + 0.02 * (F64(index) / 40.0).sin())
   }))
 
   expect find(wobbly, usual) == []
@@ -733,13 +718,6 @@ fn Plateaus.curve(self) -> Curve {
   }
 
   Curve(points)
-}
-
-fn point_at(temperature: F64, mass: F64) -> Point {
-  Point {
-    temperature: Degrees.from_float(temperature, :half_even) else panic("it's in range"),
-    mass: Amount.from_float(mass, :half_even) else panic("it's in range"),
-  }
 }
 
 // This is in hundredths of a mg.

@@ -1,0 +1,18 @@
+// Curves for other tests to measure.
+import ./curve { Amount, Curve, Degrees, Mass, Point, Temperature }
+
+pub fn through(corners: [(Temperature, Mass)]) -> Curve {
+  Curve(corners.map(((temperature, mass)) => Point { temperature, mass }))
+}
+
+// Returns a curve that starts at 0 °C, and has a reading every `gap` °C.
+pub fn evenly_spaced(masses: [Mass], gap: Int) -> Curve {
+  through(List.filled_by(masses.size, at => (Temperature(gap * at), masses[at])))
+}
+
+pub fn point_at(temperature: F64, mass: F64) -> Point {
+  Point {
+    temperature: Degrees.from_float(temperature, :half_even) else panic("it's in range"),
+    mass: Amount.from_float(mass, :half_even) else panic("it's in range"),
+  }
+}
