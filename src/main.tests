@@ -3,19 +3,18 @@ import file_details
 import server/scenarios { CommandResult, main_host, run_command, start_command, write_file }
 import ./curve { Amount }
 import ./plain_groups
-import ./sample_runs { cooling_run, run_text }
+import ./printouts { final_tables_in, rows_of }
+import ./sample_runs { cooling_run, run_of, run_with_steps }
 
 // Runs a test's commands on a machine that has four cores, and two good runs in the folder `runs`.
 // Once a command has been given `--jobs`, that limit stays on the machine for the test's later
 // ones.
 fn with_tool(scene: fn()) {
-  first = run_text("Gypsum", [100, 600])
-  second = run_text("Gypsum", [120])
+  first = run_with_steps("Gypsum", [100, 600])
+  second = run_with_steps("Gypsum", [120])
   files: List<(Str, [u8])> = [("runs/a.csv", first.bytes), ("runs/b.csv", second.bytes)]
   scenarios.run(main, autostart: false, settings: ["STET_CORES=4"], files: files, scene)
 }
-
-fn final_tables_in(result: CommandResult) -> Text { result.stdout.cut_text("\n\n").1 else "" }
 
 test "it prints each tally as it changes, and then the tables" with scenarios {
   with_tool(() => {
@@ -59,11 +58,11 @@ test "it prints each tally as it changes, and then the tables" with scenarios {
 
 test "the final tables don't depend on how the runs were shared out" with scenarios {
   with_tool(() => {
-    write_file("runs/c.csv", run_text("Kaolin", [450]))
+    write_file("runs/c.csv", run_with_steps("Kaolin", [450]))
     together = simulate(only: [], () => run_command("runs"))
     alone = run_command("runs --jobs 1")
     expect together.exit_code == 0 and together.stdout.ends_with("Rejected: none\n")
-    expect final_tables_in(together) == final_tables_in(alone)
+    expect final_tables_in(together.stdout) == final_tables_in(alone.stdout)
   })
 }
 
@@ -85,12 +84,6 @@ fn planned_onsets(step_count: StepCount, delay: Delay) -> List<Int> {
 
 fn file_name(index: Int) -> Text { index.zero_pad(2) + [".csv", ".txt", ""][index % 3] }
 
-// Returns the rows of one of the final tables, with one space between their words.
-fn rows_of(title: Str, result: CommandResult) -> List<Text> {
-  lines = final_tables_in(result).cut_text("{title}\n").1 else return []
-  lines.cut_text("\n\n").0.lines()[1..].map(line => line.words().list().join(" "))
-}
-
 test "the tables account for every run in any folder" (folder: Folder) with scenarios {
   var step_rows = List<Text>(), rejected_rows = List<Text>(), curves = List<(Material, List<Int>)>()
   with_tool(() => {
@@ -99,7 +92,7 @@ test "the tables account for every run in any folder" (folder: Folder) with scen
       match planned {
         :good(material, step_count, delay) => {
           onsets = planned_onsets(step_count, delay)
-          write_file("any/{file}", run_text(material.label, onsets))
+          write_file("any/{file}", run_with_steps(material.label, onsets))
           curves.push((material, onsets))
           for place, onset in onsets {
             step_rows.push(
@@ -121,10 +114,10 @@ test "the tables account for every run in any folder" (folder: Folder) with scen
     }
 
     result = run_command("any")
-    expect rows_of("Steps", result) == step_rows
-    expect rows_of("Rejected", result) == rejected_rows
+    expect rows_of("Steps", result.stdout) == step_rows
+    expect rows_of("Rejected", result.stdout) == rejected_rows
     expect result.exit_code == if rejected_rows.is_empty() { 0 } else { 1 }
-    expect rows_of("Materials", result)
+    expect rows_of("Materials", result.stdout)
       == [Material.monoxide, :cobalt, :gypsum].filter_map(material => {
         material_row(material, curves.filter(each => each.0 == material).map(each => each.1))
       })
@@ -147,7 +140,7 @@ test "it works on as many runs at once as --jobs and the cores allow" with scena
   stuck = each(at_once - 1, at_once)
   with_tool(() => {
     // These runs are listed first, and each holds up its core until the disk answers.
-    write_file("runs/.slow", run_text("Kaolin", [450]))
+    write_file("runs/.slow", run_with_steps("Kaolin", [450]))
     for index in 0..stuck {
       main_host().run_function(() => file_details.make_symlink(".slow", "runs/{index}.csv"))
     }
@@ -179,7 +172,7 @@ test "the options change what counts as a step" with scenarios {
   with_tool(() => {
     expect run_command("runs --min-loss 11").stdout.contains("Gypsum         2      0\n")
 
-    write_file("close/a.csv", run_text("Kaolin", [400, 460]))
+    write_file("close/a.csv", run_with_steps("Kaolin", [400, 460]))
     expect run_command("close").stdout.starts_with("a.csv: 2 steps.")
     expect run_command("close --window 150").stdout.starts_with("a.csv: 1 step.")
   })
@@ -187,38 +180,33 @@ test "the options change what counts as a step" with scenarios {
 
 test "--match sets how far apart a group's neighboring onsets may be" with scenarios {
   with_tool(() => {
-    expect rows_of("Materials", run_command("runs --match 20"))
+    expect rows_of("Materials", run_command("runs --match 20").stdout)
       == ["Gypsum 2 3 110.0 (2), 600.0 (1)"]
 
     apart = run_command("runs --match 19.99")
-    expect rows_of("Materials", apart) == ["Gypsum 2 3 100.0 (1), 120.0 (1), 600.0 (1)"]
+    expect rows_of("Materials", apart.stdout) == ["Gypsum 2 3 100.0 (1), 120.0 (1), 600.0 (1)"]
     expect apart.stdout.contains("2 curves, 3 steps, average onsets 100.0, 120.0, 600.0 °C\n")
   })
 }
 
-fn dropping_to(mass: Amount) -> Text {
-  "# material: Gypsum\ntemperature,mass\n0,10\n400,10\n500,{mass}\n1000,{mass}\n"
+// Expects a drop from 10 mg to `left` to be a step, and the least bit smaller one not to be.
+fn expect_smallest_step(left: Amount, options: Str) {
+  with_tool(() => {
+    for (file, mass) in [("exact", left), ("less", left + 0.000000001)] {
+      write_file("edge/{file}", run_of("0,10 400,10 500,{mass} 1000,{mass}"))
+    }
+
+    printed = run_command("edge {options}").stdout
+    expect printed.contains("exact: 1 step.") and printed.contains("less: 0 steps.")
+  })
 }
 
 test "a step that loses exactly --min-loss counts, and a smaller one doesn't" with scenarios {
   percent = each(Amount(0.7), 1, 1.1, 7, 14, 28)
-  with_tool(() => {
-    left = 10 - percent.div(10, :down)
-    write_file("edge/exact", dropping_to(left))
-    write_file("edge/less", dropping_to(left + 0.000000001))
-    printed = run_command("edge --min-loss {percent}").stdout
-    expect printed.contains("exact: 1 step.") and printed.contains("less: 0 steps.")
-  })
+  expect_smallest_step(10 - percent.div(10, :down), "--min-loss {percent}")
 }
 
-test "the minimum is 1% unless it's given" with scenarios {
-  with_tool(() => {
-    write_file("edge/exact", dropping_to(9.9))
-    write_file("edge/less", dropping_to(9.900000001))
-    printed = run_command("edge").stdout
-    expect printed.contains("exact: 1 step.") and printed.contains("less: 0 steps.")
-  })
-}
+test "the minimum is 1% unless it's given" with scenarios { expect_smallest_step(9.9, "") }
 
 test "it doesn't start without a folder of runs" with scenarios {
   with_tool(() => {
@@ -265,11 +253,6 @@ test "a reader that goes away ends the tool with 141" with scenarios {
     process.close_output()
     expect process.wait_for_exit(1m) == 141
   })
-}
-
-// Returns a run whose rows are given with spaces between them.
-fn run_of(rows: Str, material: Str = "M") -> Text {
-  "# material: {material}\ntemperature,mass\n{rows.replace(" ", "\n")}\n"
 }
 
 // Runs the command with no smoothing, on files that are named a.csv, b.csv and so on.
@@ -394,7 +377,7 @@ test "a run with spikes anywhere has the tables of the run without those rows" (
     write_file("spiked/a.csv", run_of(spiked.join(" ")))
     write_file("clean/a.csv", run_of(clean.join(" ")))
     result = run_command("spiked")
-    expect final_tables_in(result) == final_tables_in(run_command("clean"))
+    expect final_tables_in(result.stdout) == final_tables_in(run_command("clean").stdout)
 
     left_out = ", {errors.size.with_noun("reading", "readings")} left out"
     expect result.stdout.starts_with(
@@ -531,7 +514,7 @@ test "a gain is listed if it's over 2.00% once rounded down, even in every curve
     write_file("gains/c", run_of("25,10 300,10 320,6 600,6 700,6.201 1025,6"))
     result = run_command("gains")
     expect result.exit_code == 0
-    expect rows_of("To check", result) == ["b gains 2.01%", "c gains 2.01%"]
+    expect rows_of("To check", result.stdout) == ["b gains 2.01%", "c gains 2.01%"]
   })
 }
 
@@ -937,7 +920,7 @@ test "the widest range changes nothing" with scenarios {
 test "either end of the range works alone, even where it leaves nothing" with scenarios {
   option = each("--from 1000000", "--to -273.15")
   with_tool(() => {
-    expect rows_of("Rejected", run_command("runs {option}"))
+    expect rows_of("Rejected", run_command("runs {option}").stdout)
       == ["a.csv too few readings in the range", "b.csv too few readings in the range"]
   })
 }
@@ -950,7 +933,7 @@ test "an end that's written as it is in the file takes in that reading" with sce
   )
   with_tool(() => {
     write_file("edge/a", run_of("-50,20 {from},10 {to},9 1e6,1"))
-    expect rows_of("Steps", run_command("edge --from {from} --to {to}"))
+    expect rows_of("Steps", run_command("edge --from {from} --to {to}").stdout)
       == ["a M total 1.000 10.00"]
   })
 }
@@ -1364,8 +1347,9 @@ test "a reading that's passed over still counts in a gain, and isn't left out" w
     write_file("blips/a", run_of(rows))
     result = run_command("blips --window 0")
     expect result.stdout.starts_with("a: 1 step. ")
-    expect rows_of("Steps", result) == ["a M 1 300.0 320.0 40.00 40.00", "a M total 40.00 40.00"]
-    expect rows_of("To check", result) == ["a gains 3.00%"]
+    expect rows_of("Steps", result.stdout)
+      == ["a M 1 300.0 320.0 40.00 40.00", "a M total 40.00 40.00"]
+    expect rows_of("To check", result.stdout) == ["a gains 3.00%"]
   })
 }
 
@@ -1423,7 +1407,8 @@ test "however a run dries during a hold at --from, its losses are on the dry bas
     write_file("held/a", run_of(rows))
     write_file("dry/a", run_of("{5 * hold},10 300,10 320,6 600,6"))
     result = run_command("held --from {5 * hold}")
-    expect result == run_command("dry") and rows_of("Steps", result)[1] == "a M total 4.000 40.00"
+    expect result == run_command("dry")
+      and rows_of("Steps", result.stdout)[1] == "a M total 4.000 40.00"
   })
 }
 

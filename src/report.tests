@@ -1,6 +1,7 @@
 import random
 import ./curve { Degrees }
 import ./plain_groups { PlainStep }
+import ./printouts { rows_of }
 
 test loss_cells {
   1.23456, 10                => ["1.234", "12.34"]
@@ -207,12 +208,6 @@ fn plain_reasons(own: PlainCurve, curves: [PlainCurve]) -> List<Text> {
 
   if own.gain > 200 { reasons.push("gains {as_percent(own.gain)}%") }
   reasons.map(reason => "{own.file} {reason}")
-}
-
-// Returns the rows of one of the tables, with one space between their words.
-fn rows_of(title: Str, tables: Str) -> List<Text> {
-  lines = tables.cut_text("{title}\n").1 else return []
-  lines.cut_text("\n\n").0.lines()[1..].map(line => line.words().list().join(" "))
 }
 
 test "the summary and the curves to check agree with a plain model's, in any order of arrival" (

@@ -1,4 +1,4 @@
-fn with_rows(rows: Str) -> Text { "# material: Gypsum\ntemperature,mass\n{rows}" }
+import ./sample_runs { run_of }
 
 fn why_rejected(text: Str, range: Range = Range {}) -> Text {
   _ = parse(text, range) catch problem { return problem.message() }
@@ -6,7 +6,7 @@ fn why_rejected(text: Str, range: Range = Range {}) -> Text {
 }
 
 test "a run has a material and a curve" {
-  run = parse(with_rows("25,10\n30.5,9.75\n"))
+  run = parse(run_of("25,10 30.5,9.75", "Gypsum"))
   expect run.material == "Gypsum"
   expect run.curve.points
     == [Point { temperature: 25, mass: 10 }, Point { temperature: 30.5, mass: 9.75 }]
@@ -52,14 +52,14 @@ test "a table is read if it has one temperature and one mass, whatever else it h
 
   if columns.count(column => column is :temperature) == 1
       and columns.count(column => column is :mass | :padded_mass) == 1 {
-    expect parse(text) == parse(with_rows("25,10\n30,9\n"))
+    expect parse(text) == parse(run_of("25,10 30,9", "Gypsum"))
   } else {
     expect why_rejected(text) != "accepted"
   }
 }
 
 test "a curve that cools is rejected with the index and the line of its first fault" {
-  expect why_rejected(with_rows("25,10\n\n30,9\n29,8\n20,7\n"))
+  expect why_rejected(run_of("25,10\n\n30,9 29,8 20,7"))
     == "temperature decreases at index 2 (line 6)"
 }
 
@@ -72,7 +72,7 @@ test "the first fault is found wherever it is in a long run" (before: u8, after:
   // The run holds each temperature for two readings, and then falls by the least that can be seen.
   rising = List.filled_by(Int(before) + 1, index => Degrees(index / 2))
   temperatures = rising + [rising[before] - 0.000000001] + after.map(degrees => Degrees(degrees))
-  expect why_rejected(with_rows(temperatures.map(temperature => "{temperature},10\n").join("")))
+  expect why_rejected(run_of(temperatures.map(temperature => "{temperature},10").join(" ")))
     == "temperature decreases at index {rising.size} (line {rising.size + 3})"
 }
 
@@ -90,7 +90,7 @@ type Rise = Int where -1 <= it <= 8
 test "the first faulty row is the one that's reported, whatever comes after it" (
   rows: List<(Rise, Ending?)>,
 ) {
-  var text = with_rows("1000,10\n"), temperature = 1000, first_fault: Text? = none
+  var text = run_of("1000,10"), temperature = 1000, first_fault: Text? = none
   for before, (rise, drawn) in rows {
     (index, line, ending) = (before + 1, before + 4, drawn else Ending.good)
     temperature += rise
@@ -108,24 +108,24 @@ test "the first faulty row is the one that's reported, whatever comes after it" 
 }
 
 test "a fall in temperature is reported ahead of a later bad row" {
-  expect parse(with_rows("25,10\n20,9\n30,x\n")) fails :cools(1, 4)
+  expect parse(run_of("25,10 20,9 30,x")) fails :cools(1, 4)
 }
 
 test "a bad row is reported ahead of what's wrong with the rows above it as a whole" {
-  expect parse(with_rows("{each("25,10\n25,10", "25,0\n30,0")}\n40,x\n")) fails :bad_mass(5)
+  expect parse(run_of("{each("25,10 25,10", "25,0 30,0")} 40,x")) fails :bad_mass(5)
 }
 
 test "an end reading is judged against the nearest one that isn't a spike" {
-  expect parse(with_rows("25,9\n30,0\n35,10\n900,6\n")) fails :first_too_light(3)
-  expect parse(with_rows("25,10\n890,6\n895,20\n\n900,7\n")) fails :last_too_heavy(7)
-  expect parse(with_rows("25,9\n30,0\n36,10\n900,6\n")).left_out == 1
+  expect parse(run_of("25,9 30,0 35,10 900,6")) fails :first_too_light(3)
+  expect parse(run_of("25,10 890,6 895,20\n\n900,7")) fails :last_too_heavy(7)
+  expect parse(run_of("25,9 30,0 36,10 900,6")).left_out == 1
 }
 
 test "every other reason comes before a bad end reading" {
-  expect parse(with_rows("25,5\n30,10\n29,10\n")) fails :cools(2, 5)
-  expect parse(with_rows("25,5\n30,10\n35,x\n")) fails :bad_mass(5)
-  expect parse(with_rows("25,5\n25,10\n")) fails :never_heats
-  expect parse(with_rows("25,0\n30,10\n")) fails :no_starting_mass
+  expect parse(run_of("25,5 30,10 29,10")) fails :cools(2, 5)
+  expect parse(run_of("25,5 30,10 35,x")) fails :bad_mass(5)
+  expect parse(run_of("25,5 25,10")) fails :never_heats
+  expect parse(run_of("25,0 30,10")) fails :no_starting_mass
 }
 
 // This is in hundredths of a mg.
@@ -136,8 +136,8 @@ test "a run is only counted if neither end reading hides more than 2% of its los
   first: (EndMass, Gap),
   last: (EndMass, Gap),
 ) {
-  rows = "{50 - first.1},{Amount(0.01) * first.0}\n50,10\n300,10\n"
-    + "320,6\n900,6\n{900 + last.1},{Amount(0.01) * last.0}\n"
+  rows = "{50 - first.1},{Amount(0.01) * first.0} 50,10 300,10 "
+    + "320,6 900,6 {900 + last.1},{Amount(0.01) * last.0}"
 
   // A reading that's over 10 °C from the next can't be told from a real gain.
   expected = if first.1 <= 10 and 50 * (1000 - first.0) > first.0 {
@@ -148,11 +148,11 @@ test "a run is only counted if neither end reading hides more than 2% of its los
     "accepted"
   }
 
-  expect why_rejected(with_rows(rows)) == expected
+  expect why_rejected(run_of(rows)) == expected
 }
 
 test "a float's rounding isn't taken for a fall in temperature" {
-  run = parse(with_rows("25.3,10\n25.299999999999997,10\n25.300000000000004,10\n25.3,10\n30,9\n"))
+  run = parse(run_of("25.3,10 25.299999999999997,10 25.300000000000004,10 25.3,10 30,9"))
   expect run.curve.points.map(point => point.temperature) == [25.3, 25.3, 25.3, 25.3, 30]
 }
 
@@ -168,35 +168,35 @@ test why_rejected {
   "# material: A"                        => "no column named temperature"
   "# material: A\ntemperature,weight"    => "no column named mass"
   "# material: A\ntemperature,mass,Mass" => "more than one column is named mass"
-  with_rows("25,\"10\n")                 => "line 3: a quote isn't closed"
-  with_rows("")                          => "the temperature never rises"
-  with_rows("25,0\n30,0\n")              => "the first mass isn't above zero"
-  with_rows("-273.15,1e9\n1e6,-1e9")     => "accepted"
+  run_of("25,\"10")                      => "line 3: a quote isn't closed"
+  "# material: A\ntemperature,mass\n"    => "the temperature never rises"
+  run_of("25,0 30,0")                    => "the first mass isn't above zero"
+  run_of("-273.15,1e9 1e6,-1e9").trim()  => "accepted"
 }
 
 test "a short or a long row is rejected" {
-  expect parse(with_rows("25,10\n{each("30", "30,9,5")}\n")) fails :bad_csv(4, :wrong_cell_count)
+  expect parse(run_of("25,10 {each("30", "30,9,5")}")) fails :bad_csv(4, :wrong_cell_count)
 }
 
 test "a cell that isn't a number in range is rejected with its line" {
   cell = each("", "hot", "nan", "inf", "1e300", "-2e9")
-  expect why_rejected(with_rows("25,10\n{cell},9\n"))
+  expect why_rejected(run_of("25,10 {cell},9"))
     == "line 4: the temperature isn't a number from -273.15 to 1e6"
-  expect why_rejected(with_rows("25,10\n30,{cell}\n"))
+  expect why_rejected(run_of("25,10 30,{cell}"))
     == "line 4: the mass isn't a number from -1e9 to 1e9"
 }
 
 test "any curve that's written out reads back the same" (written: Curve) {
-  rows = written.points.map(point => "{point.temperature},{point.mass}\n").join("")
-  expect read_table("temperature,mass\n{rows}", 0).points == written.points
+  rows = written.points.map(point => "{point.temperature},{point.mass}").join("\n")
+  expect read_table("temperature,mass\n{rows}\n", 0).points == written.points
 
   kept = written.without_spikes()
   if kept.starts_too_light() {
-    expect parse(with_rows(rows)) fails :first_too_light(3)
+    expect parse(run_of(rows)) fails :first_too_light(3)
   } else if kept.ends_too_heavy() {
-    expect parse(with_rows(rows)) fails :last_too_heavy(_)
+    expect parse(run_of(rows)) fails :last_too_heavy(_)
   } else {
-    expect parse(with_rows(rows)).curve == kept
+    expect parse(run_of(rows)).curve == kept
   }
 }
 
@@ -326,39 +326,39 @@ test "a broken quoted comment is rejected with its line" {
 }
 
 test "among the rows, any number of commas is a blank line, but nothing else is" {
-  expect parse(with_rows("25,10\n{each(",", ",,,,")}\n30,9\n")).curve.points.size == 2
-  expect parse(with_rows("25,10\n{each(" ,", "\"\",", "\"# note\",")}\n")) fails :bad_temperature(4)
+  expect parse(run_of("25,10 {each(",", ",,,,")} 30,9")).curve.points.size == 2
+  expect parse(run_of("25,10") + each(" ,\n", "\"\",\n", "\"# note\",\n")) fails :bad_temperature(4)
 }
 
 const middle = Range { from: 100, to: 200 }
 
 test "a fall in temperature or a bad row rejects a run, even outside the range" {
-  expect parse(with_rows("25,10\n24,10\n100,10\n200,9\n"), middle) fails :cools(1, 4)
-  expect parse(with_rows("25,10\n100,10\n99,10\n200,9\n"), middle) fails :cools(2, 5)
-  expect parse(with_rows("25,10\n100,10\n200,9\n300,9\n250,9\n"), middle) fails :cools(4, 7)
-  expect parse(with_rows("25,x\n100,10\n200,9\n"), middle) fails :bad_mass(3)
-  expect parse(with_rows("100,10\n200,9\n300,x\n"), middle) fails :bad_mass(5)
+  expect parse(run_of("25,10 24,10 100,10 200,9"), middle) fails :cools(1, 4)
+  expect parse(run_of("25,10 100,10 99,10 200,9"), middle) fails :cools(2, 5)
+  expect parse(run_of("25,10 100,10 200,9 300,9 250,9"), middle) fails :cools(4, 7)
+  expect parse(run_of("25,x 100,10 200,9"), middle) fails :bad_mass(3)
+  expect parse(run_of("100,10 200,9 300,x"), middle) fails :bad_mass(5)
 }
 
 test "too few readings in the range comes after a faulty row, and before a bad first mass" {
-  expect parse(with_rows("25,10\n30,10\n35,x\n"), middle) fails :bad_mass(5)
-  expect parse(with_rows("25,10\n30,10\n29,10\n"), middle) fails :cools(2, 5)
-  expect parse(with_rows("25,0\n100,0\n"), middle) fails :too_few_in_range
+  expect parse(run_of("25,10 30,10 35,x"), middle) fails :bad_mass(5)
+  expect parse(run_of("25,10 30,10 29,10"), middle) fails :cools(2, 5)
+  expect parse(run_of("25,0 100,0"), middle) fails :too_few_in_range
 }
 
 test "only the first mass in the range has to be above zero" {
-  expect parse(with_rows("25,0\n100,10\n200,9\n"), middle).curve.total_loss() == 1
-  expect parse(with_rows("25,10\n100,0\n200,9\n"), middle) fails :no_starting_mass
+  expect parse(run_of("25,0 100,10 200,9"), middle).curve.total_loss() == 1
+  expect parse(run_of("25,10 100,0 200,9"), middle) fails :no_starting_mass
 }
 
 test "a hold at the range's start is still checked, and its last reading is the range's first" {
-  expect parse(with_rows("100,10\n100,x\n100,9\n200,8\n"), middle) fails :bad_mass(4)
-  expect parse(with_rows("100,10\n100,9\n105,10\n200,8\n"), middle) fails :first_too_light(4)
+  expect parse(run_of("100,10 100,x 100,9 200,8"), middle) fails :bad_mass(4)
+  expect parse(run_of("100,10 100,9 105,10 200,8"), middle) fails :first_too_light(4)
 }
 
 test "a bad reading at an end of the range isn't left out, and is reported with the file's line" {
-  expect parse(with_rows("95,10\n\n100,9\n105,10\n200,8\n"), middle) fails :first_too_light(5)
-  expect parse(with_rows("25,10\n100,10\n195,8\n200,9\n205,8\n"), middle) fails :last_too_heavy(6)
+  expect parse(run_of("95,10\n\n100,9 105,10 200,8"), middle) fails :first_too_light(5)
+  expect parse(run_of("25,10 100,10 195,8 200,9 205,8"), middle) fails :last_too_heavy(6)
 }
 
 // Five readings in a row, at an end of the range: how far each is from the next in °C, and how many
@@ -382,11 +382,11 @@ test "a run is only counted if neither end of its range is a spike in the file" 
   end: Stretch,
 ) {
   readings = readings_around(100, 10, start) + readings_around(200, 6, end)
-  rows = readings.map(((temperature, mass)) => "{temperature},{mass}\n")
-  why = why_rejected(with_rows(rows.join("")), middle)
+  rows = readings.map(((temperature, mass)) => "{temperature},{mass}")
+  why = why_rejected(run_of(rows.join(" ")), middle)
 
   // A run with just the readings in the range can only be too light first, or too heavy last.
-  why_if_cut = why_rejected(with_rows("\n\n{rows[2..8].join("")}"))
+  why_if_cut = why_rejected(run_of("\n\n{rows[2..8].join(" ")}"))
 
   expected = if why_if_cut.contains("first") {
     why_if_cut
@@ -410,19 +410,16 @@ fn stands_out(readings: [(Int, Amount)], at: Size, sign: Int, whole: Amount) -> 
 }
 
 test "every other reason comes before a spike on an end of the range" {
-  expect parse(with_rows("95,10\n100,15\n105,10\n200,8\n199,8\n"), middle) fails :cools(4, 7)
-  expect parse(with_rows("95,10\n100,15\n105,10\n200,8\n300,x\n"), middle) fails :bad_mass(7)
-  expect parse(with_rows("95,10\n100,15\n105,10\n"), Range {
-    from: 99,
-    to: 101,
-  }) fails :too_few_in_range
+  expect parse(run_of("95,10 100,15 105,10 200,8 199,8"), middle) fails :cools(4, 7)
+  expect parse(run_of("95,10 100,15 105,10 200,8 300,x"), middle) fails :bad_mass(7)
+  expect parse(run_of("95,10 100,15 105,10"), Range { from: 99, to: 101 }) fails :too_few_in_range
 }
 
 test "at a hold, the range's first reading is judged by the one before it in the hold" {
-  expect parse(with_rows("25,10\n100,9\n100,10\n105,9\n200,8\n"), middle) fails :first_too_heavy(5)
-  expect parse(with_rows("95,9\n100,11\n100,10\n105,9\n200,8\n"), middle).curve.total_loss() == 2
+  expect parse(run_of("25,10 100,9 100,10 105,9 200,8"), middle) fails :first_too_heavy(5)
+  expect parse(run_of("95,9 100,11 100,10 105,9 200,8"), middle).curve.total_loss() == 2
 }
 
 test "a file's own first and last readings are never spikes" {
-  expect parse(with_rows("100,15\n105,10\n195,8\n200,1\n"), middle).curve.total_loss() == 14
+  expect parse(run_of("100,15 105,10 195,8 200,1"), middle).curve.total_loss() == 14
 }

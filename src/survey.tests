@@ -1,7 +1,7 @@
 import sim
 import system { FakeDisk, FakeStdout }
 import ./plain_groups
-import ./sample_runs { cooling_run, run_text }
+import ./sample_runs { cooling_run, run_with_steps }
 import ./tally { Grouped }
 
 const usual = Settings { window: 10.0, min_loss: 1 }
@@ -21,7 +21,7 @@ const files: List<Text> = ["a", "b", "bad", "c", "d"]
 fn disk_with_runs() -> FakeDisk {
   var disk = FakeDisk.new()
   for sample in samples {
-    disk.files["runs/{sample.file}"] = run_text(sample.material, sample.onsets).into_bytes()
+    disk.files["runs/{sample.file}"] = run_with_steps(sample.material, sample.onsets).into_bytes()
   }
 
   disk.files["runs/bad"] = copy cooling_run.bytes
