@@ -1,5 +1,3 @@
-import ./sample_curves { evenly_spaced }
-
 fn at(temperatures: [Temperature]) -> List<Point> {
   temperatures.map(temperature => Point { temperature, mass: 10 })
 }
@@ -52,26 +50,6 @@ test "the total loss is the first mass less the last, and never negative" {
   expect from_mass_to(10, 7.5).total_loss() == 2.5
   expect from_mass_to(10, -0.1).total_loss() == 10.1
   expect from_mass_to(10, 12).total_loss() == 0
-}
-
-// Returns the masses that are kept, of readings that are 5 °C apart.
-fn kept(masses: [Mass]) -> List<Mass> {
-  evenly_spaced(masses, 5).without_spikes().points.map(point => point.mass)
-}
-
-test "a spike is judged by the starting mass, however little of that remains" {
-  expect kept([100, 10, 10, 12, 10, 10]) == [100, 10, 10, 12, 10, 10]
-  expect kept([100, 10, 10, 12.000000001, 10, 10]) == [100, 10, 10, 10, 10]
-}
-
-test "a sudden drop isn't a spike, and nor is a fault that lasts for two readings" {
-  expect kept([100, 100, 50, 0, 0]) == [100, 100, 50, 0, 0]
-  expect kept([100, 100, 0, 0, 100, 100]) == [100, 100, 0, 0, 100, 100]
-}
-
-test "spikes are judged by their neighbors as they were read, and only once" {
-  expect kept([100, 100, 0, 100, 0, 100, 100]) == [100, 100, 100, 100]
-  expect kept([100, 100, 50, 0, 100, 100]) == [100, 100, 50, 100, 100]
 }
 
 test "the largest gain is from any reading to any later one" (measured: Curve) {

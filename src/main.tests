@@ -9,11 +9,24 @@ import ./sample_runs { cooling_run, run_of, run_with_steps }
 // Runs a test's commands on a machine that has four cores, and two good runs in the folder `runs`.
 // Once a command has been given `--jobs`, that limit stays on the machine for the test's later
 // ones.
-fn with_tool(scene: fn()) {
+pub fn with_tool(scene: fn()) {
   first = run_with_steps("Gypsum", [100, 600])
   second = run_with_steps("Gypsum", [120])
   files: List<(Str, [u8])> = [("runs/a.csv", first.bytes), ("runs/b.csv", second.bytes)]
   scenarios.run(main, autostart: false, settings: ["STET_CORES=4"], files: files, scene)
+}
+
+// Returns what the command prints with no smoothing, for files that are named a.csv, b.csv and so
+// on. It has to end with this exit code, and print no error.
+pub fn run_unsmoothed(runs: [Text], options: Str = "", exit_code: Int = 0) -> Text {
+  var result = CommandResult {}
+  with_tool(() => {
+    for index, text in runs { write_file("given/{Char(u8('a' + index))}.csv", text) }
+    result = run_command("given --window 0 --jobs 1 {options}")
+  })
+
+  expect result.exit_code == exit_code and result.stderr == ""
+  result.stdout
 }
 
 test "it prints each tally as it changes, and then the tables" with scenarios {
@@ -260,129 +273,6 @@ fn expect_unsmoothed(runs: [Text], expected: CommandResult, options: Str = "") {
   with_tool(() => {
     for index, text in runs { write_file("given/{Char(u8('a' + index))}.csv", text) }
     expect run_command("given --window 0 --jobs 1 {options}") == expected
-  })
-}
-
-test "a bad reading doesn't split a step" with scenarios {
-  expected = """
-    a.csv: 1 step, 1 reading left out. M so far: 1 curve, 1 step, average onsets 300.0 °C
-
-    Steps
-    File   Material   Step  Onset °C  End °C  Mass lost  % lost
-    a.csv  M             1     300.0   320.0      1.000   10.00
-    a.csv  M         total                        1.000   10.00
-
-    Materials
-    Material  Curves  Steps  Average onsets °C (curves in each)
-    M              1      1  300.0 (1)
-
-    Summary
-    Material  Group  Curves  Onset °C  Lowest  Highest  % lost  Least   Most
-    M             1       1     300.0   300.0    300.0   10.00  10.00  10.00
-    M         other       1                               0.00   0.00   0.00
-
-    To check: none
-
-    Rejected: none
-
-    """
-  runs: List<Text> = [run_of("25,10 300,10 308,9.6 310,0 312,9.4 314,9.3 320,9 1025,9")]
-  expect_unsmoothed(runs, CommandResult { exit_code: 0, stdout: expected })
-}
-
-test "a spike is more than 2% from both its neighbors, which are within 10 °C" with scenarios {
-  expected = """
-    a.csv: 1 step, 2 readings left out. M so far: 1 curve, 1 step, average onsets 300.0 °C
-    b.csv: 1 step. M so far: 2 curves, 2 steps, average onsets 300.0 °C
-    c.csv: 1 step. M so far: 3 curves, 3 steps, average onsets 300.0 °C
-
-    Steps
-    File   Material   Step  Onset °C  End °C  Mass lost  % lost
-    a.csv  M             1     300.0   320.0      4.000   40.00
-    a.csv  M         total                        4.000   40.00
-    b.csv  M             1     300.0   320.0      4.000   40.00
-    b.csv  M         total                        4.000   40.00
-    c.csv  M             1     300.0   320.0      4.000   40.00
-    c.csv  M         total                        4.000   40.00
-
-    Materials
-    Material  Curves  Steps  Average onsets °C (curves in each)
-    M              3      3  300.0 (3)
-
-    Summary
-    Material  Group  Curves  Onset °C  Lowest  Highest  % lost  Least   Most
-    M             1       3     300.0   300.0    300.0   40.00  40.00  40.00
-    M         other       3                               0.00   0.00   0.00
-
-    To check
-    File   Reason
-    c.csv  gains 3.00%
-
-    Rejected: none
-
-    """
-  runs: List<Text> = [
-    run_of("25,10 300,10 320,6 590,6 600,6.201 610,6 690,6 700,5.799 710,6 1025,6"),
-    run_of("25,10 300,10 320,6 595,6 600,5.8 605,6 1025,6"),
-    run_of("25,10 300,10 320,6 589,6 600,5.7 605,6 1025,6"),
-  ]
-  expect_unsmoothed(runs, CommandResult { exit_code: 0, stdout: expected })
-}
-
-test "a spike doesn't hide a fall in temperature, or move its index" with scenarios {
-  expected = """
-    a.csv: rejected: temperature decreases at index 4 (line 7)
-    b.csv: rejected: temperature decreases at index 2 (line 5)
-
-    Steps: none
-
-    Materials: none
-
-    Summary: none
-
-    To check: none
-
-    Rejected
-    File   Reason
-    a.csv  temperature decreases at index 4 (line 7)
-    b.csv  temperature decreases at index 2 (line 5)
-
-    """
-  runs: List<Text> = [
-    run_of("25,10 30,10 35,0 40,10 39,10 300,10 320,6 1025,6"),
-    run_of("25,10 30,10 29,0 35,10 300,10 320,6 1025,6"),
-  ]
-  expect_unsmoothed(runs, CommandResult { exit_code: 1, stdout: expected })
-}
-
-// A reading that's off by this many µg, in a run of 10 mg. That's over 2% from any neighbor.
-type Error = Int where 300 < it.abs() <= 20_000
-
-// The slot's reading is off. Slots are three readings apart, so a good one is never between two.
-type Slot = Int where 0 <= it < 33
-
-test "a run with spikes anywhere has the tables of the run without those rows" (
-  errors: Map<Slot, Error>,
-) with scenarios {
-  var spiked = List<Text>(), clean = List<Text>()
-  for index in 0..100 {
-    // It loses 0.1 mg at each reading from 100 to 200 °C, and again from 300 to 350 °C.
-    mass = 10 - Amount(0.1) * ((index - 20).clamp(0, 20) + (index - 60).clamp(0, 10))
-    error = if index % 3 == 1 { errors.get(index / 3) else 0 } else { 0 }
-    spiked.push("{5 * index},{mass + Amount(0.001) * error}")
-    if error == 0 { clean.push("{5 * index},{mass}") }
-  }
-
-  with_tool(() => {
-    write_file("spiked/a.csv", run_of(spiked.join(" ")))
-    write_file("clean/a.csv", run_of(clean.join(" ")))
-    result = run_command("spiked")
-    expect final_tables_in(result.stdout) == final_tables_in(run_command("clean").stdout)
-
-    left_out = ", {errors.size.with_noun("reading", "readings")} left out"
-    expect result.stdout.starts_with(
-      "a.csv: 2 steps{if errors.is_empty() { "" } else { left_out }}."
-    )
   })
 }
 

@@ -1,0 +1,27 @@
+a.csv: 1 step, 2 readings left out. M so far: 1 curve, 1 step, average onsets 300.0 °C
+b.csv: 1 step. M so far: 2 curves, 2 steps, average onsets 300.0 °C
+c.csv: 1 step. M so far: 3 curves, 3 steps, average onsets 300.0 °C
+
+Steps
+File   Material   Step  Onset °C  End °C  Mass lost  % lost
+a.csv  M             1     300.0   320.0      4.000   40.00
+a.csv  M         total                        4.000   40.00
+b.csv  M             1     300.0   320.0      4.000   40.00
+b.csv  M         total                        4.000   40.00
+c.csv  M             1     300.0   320.0      4.000   40.00
+c.csv  M         total                        4.000   40.00
+
+Materials
+Material  Curves  Steps  Average onsets °C (curves in each)
+M              3      3  300.0 (3)
+
+Summary
+Material  Group  Curves  Onset °C  Lowest  Highest  % lost  Least   Most
+M             1       3     300.0   300.0    300.0   40.00  40.00  40.00
+M         other       3                               0.00   0.00   0.00
+
+To check
+File   Reason
+c.csv  gains 3.00%
+
+Rejected: none
