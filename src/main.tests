@@ -798,369 +798,6 @@ test "--from has to be below --to" with scenarios {
   })
 }
 
-test "the widest range changes nothing" with scenarios {
-  options = each("--from -273.15", "--to 1e6", "--from -273.15 --to 1000000")
-  with_tool(() => {
-    write_file("runs/c.csv", run_of("-273.15,11 0,10 999999,9 1e6,8"))
-    result = run_command("runs --jobs 1 {options}")
-    expect result.exit_code == 0 and result == run_command("runs --jobs 1")
-  })
-}
-
-test "either end of the range works alone, even where it leaves nothing" with scenarios {
-  option = each("--from 1000000", "--to -273.15")
-  with_tool(() => {
-    expect rows_of("Rejected", run_command("runs {option}").stdout)
-      == ["a.csv too few readings in the range", "b.csv too few readings in the range"]
-  })
-}
-
-test "an end that's written as it is in the file takes in that reading" with scenarios {
-  (from, to) = each(
-    ("100.1", "600.1"),
-    ("-0.000000001", "999999.999999999"),
-    ("25.300000000000004", "525.2999999999999"),
-  )
-  with_tool(() => {
-    write_file("edge/a", run_of("-50,20 {from},10 {to},9 1e6,1"))
-    expect rows_of("Steps", run_command("edge --from {from} --to {to}").stdout)
-      == ["a M total 1.000 10.00"]
-  })
-}
-
-test "--from puts a damp run's losses on a dry basis" with scenarios {
-  expected = """
-    a.csv: 1 step. Resin so far: 1 curve, 1 step, average onsets 300.0 °C
-    b.csv: 1 step. Resin so far: 2 curves, 2 steps, average onsets 300.0 °C
-    c.csv: 1 step. Resin so far: 3 curves, 3 steps, average onsets 300.0 °C
-
-    Steps
-    File   Material   Step  Onset °C  End °C  Mass lost  % lost
-    a.csv  Resin         1     300.0   320.0      4.000   40.00
-    a.csv  Resin     total                        4.000   40.00
-    b.csv  Resin         1     300.0   320.0     3.6000   40.00
-    b.csv  Resin     total                       3.6000   40.00
-    c.csv  Resin         1     300.0   320.0      4.000   40.00
-    c.csv  Resin     total                        4.000   40.00
-
-    Materials
-    Material  Curves  Steps  Average onsets °C (curves in each)
-    Resin          3      3  300.0 (3)
-
-    Summary
-    Material  Group  Curves  Onset °C  Lowest  Highest  % lost  Least   Most
-    Resin         1       3     300.0   300.0    300.0   40.00  40.00  40.00
-    Resin     other       3                               0.00   0.00   0.00
-
-    To check: none
-
-    Rejected: none
-
-    """
-  runs: List<Text> = [
-    run_of("25,10 150,10 300,10 320,6 650,6", "Resin"),
-    run_of("25,10 60,10 80,9 150,9 300,9 320,5.4 650,5.4", "Resin"),
-    run_of("25,10 150,10 300,10 320,6 650,6", "Resin"),
-  ]
-  expect_unsmoothed(runs, CommandResult { exit_code: 0, stdout: expected }, "--from 150")
-}
-
-test "--to hides a long run's later steps and gains" with scenarios {
-  expected = """
-    a.csv: 1 step. Rubber so far: 1 curve, 1 step, average onsets 300.0 °C
-    b.csv: 1 step. Rubber so far: 2 curves, 2 steps, average onsets 300.0 °C
-    c.csv: 1 step. Rubber so far: 3 curves, 3 steps, average onsets 300.0 °C
-
-    Steps
-    File   Material   Step  Onset °C  End °C  Mass lost  % lost
-    a.csv  Rubber        1     300.0   320.0      4.000   40.00
-    a.csv  Rubber    total                        4.000   40.00
-    b.csv  Rubber        1     300.0   320.0      4.000   40.00
-    b.csv  Rubber    total                        4.000   40.00
-    c.csv  Rubber        1     300.0   320.0      4.000   40.00
-    c.csv  Rubber    total                        4.000   40.00
-
-    Materials
-    Material  Curves  Steps  Average onsets °C (curves in each)
-    Rubber         3      3  300.0 (3)
-
-    Summary
-    Material  Group  Curves  Onset °C  Lowest  Highest  % lost  Least   Most
-    Rubber        1       3     300.0   300.0    300.0   40.00  40.00  40.00
-    Rubber    other       3                               0.00   0.00   0.00
-
-    To check: none
-
-    Rejected: none
-
-    """
-  runs: List<Text> = [
-    run_of("25,10 300,10 320,6 525,6", "Rubber"),
-    run_of("25,10 300,10 320,6 525,6 600,6.5 700,6.5 720,3 1025,3", "Rubber"),
-    run_of("25,10 300,10 320,6 525,6", "Rubber"),
-  ]
-  expect_unsmoothed(runs, CommandResult { exit_code: 0, stdout: expected }, "--to 525")
-}
-
-test "a range takes in a reading at --from, and a whole hold at --to" with scenarios {
-  expected = """
-    a.csv: 1 step. Clay so far: 1 curve, 1 step, average onsets 300.1 °C
-
-    Steps
-    File   Material   Step  Onset °C  End °C  Mass lost  % lost
-    a.csv  Clay          1     300.1   320.1      5.000   25.00
-    a.csv  Clay      total                        6.000   30.00
-
-    Materials
-    Material  Curves  Steps  Average onsets °C (curves in each)
-    Clay           1      1  300.1 (1)
-
-    Summary
-    Material  Group  Curves  Onset °C  Lowest  Highest  % lost  Least   Most
-    Clay          1       1     300.1   300.1    300.1   25.00  25.00  25.00
-    Clay      other       1                               5.00   5.00   5.00
-
-    To check: none
-
-    Rejected: none
-
-    """
-  runs: List<Text> = [
-    run_of("25,30 100,21 100.1,20 300.1,20 320.1,15 600.1,15 600.1,14 600.2,13 900,5", "Clay"),
-  ]
-  expect_unsmoothed(
-    runs,
-    CommandResult { exit_code: 0, stdout: expected },
-    "--from 100.1 --to 600.1",
-  )
-}
-
-test "a run spans a group only if its readings in the range do" with scenarios {
-  expected = """
-    a.csv: 1 step. Resin so far: 1 curve, 1 step, average onsets 300.0 °C
-    b.csv: 1 step. Resin so far: 2 curves, 2 steps, average onsets 300.0 °C
-    c.csv: 0 steps. Resin so far: 3 curves, 2 steps, average onsets 300.0 °C
-    d.csv: 0 steps. Resin so far: 4 curves, 2 steps, average onsets 300.0 °C
-
-    Steps
-    File   Material   Step  Onset °C  End °C  Mass lost  % lost
-    a.csv  Resin         1     300.0   320.0      4.000   40.00
-    a.csv  Resin     total                        4.000   40.00
-    b.csv  Resin         1     300.0   320.0      4.000   40.00
-    b.csv  Resin     total                        4.000   40.00
-    c.csv  Resin     total                       0.0000    0.00
-    d.csv  Resin     total                        0.000    0.00
-
-    Materials
-    Material  Curves  Steps  Average onsets °C (curves in each)
-    Resin          4      2  300.0 (2)
-
-    Summary
-    Material  Group  Curves  Onset °C  Lowest  Highest  % lost  Least   Most
-    Resin         1       2     300.0   300.0    300.0   40.00  40.00  40.00
-    Resin     other       4                               0.00   0.00   0.00
-
-    To check
-    File   Reason
-    d.csv  no step near 300.0 °C
-
-    Rejected: none
-
-    """
-  runs: List<Text> = [
-    run_of("25,10 150,10 300,10 320,6 650,6", "Resin"),
-    run_of("25,10 150,10 300,10 320,6 650,6", "Resin"),
-    run_of("25,10 350,6 650,6", "Resin"),
-    run_of("25,10 150,10 650,10", "Resin"),
-  ]
-  expect_unsmoothed(runs, CommandResult { exit_code: 0, stdout: expected }, "--from 150")
-}
-
-test "a run that heats needs two different temperatures in the range" with scenarios {
-  expected = """
-    a.csv: 1 step. Resin so far: 1 curve, 1 step, average onsets 300.0 °C
-    b.csv: rejected: too few readings in the range
-    c.csv: rejected: too few readings in the range
-    d.csv: rejected: the temperature never rises
-
-    Steps
-    File   Material   Step  Onset °C  End °C  Mass lost  % lost
-    a.csv  Resin         1     300.0   320.0      4.000   40.00
-    a.csv  Resin     total                        4.000   40.00
-
-    Materials
-    Material  Curves  Steps  Average onsets °C (curves in each)
-    Resin          1      1  300.0 (1)
-
-    Summary
-    Material  Group  Curves  Onset °C  Lowest  Highest  % lost  Least   Most
-    Resin         1       1     300.0   300.0    300.0   40.00  40.00  40.00
-    Resin     other       1                               0.00   0.00   0.00
-
-    To check: none
-
-    Rejected
-    File   Reason
-    b.csv  too few readings in the range
-    c.csv  too few readings in the range
-    d.csv  the temperature never rises
-
-    """
-  runs: List<Text> = [
-    run_of("25,10 150,10 300,10 320,6 650,6", "Resin"),
-    run_of("25,10 140,9", "Resin"),
-    run_of("25,10 150,10 150,9 700,5", "Resin"),
-    run_of("25,10 25,9", "Resin"),
-  ]
-  expect_unsmoothed(runs, CommandResult { exit_code: 1, stdout: expected }, "--from 150 --to 650")
-}
-
-test "spikes and bad ends are judged in the range, and bad rows anywhere" with scenarios {
-  expected = """
-    a.csv: 1 step, 1 reading left out. Resin so far: 1 curve, 1 step, average onsets 300.0 °C
-    b.csv: rejected: the first reading is too light (line 5)
-    c.csv: rejected: line 8: the mass isn't a number from -1e9 to 1e9
-
-    Steps
-    File   Material   Step  Onset °C  End °C  Mass lost  % lost
-    a.csv  Resin         1     300.0   320.0      4.000   40.00
-    a.csv  Resin     total                        4.000   40.00
-
-    Materials
-    Material  Curves  Steps  Average onsets °C (curves in each)
-    Resin          1      1  300.0 (1)
-
-    Summary
-    Material  Group  Curves  Onset °C  Lowest  Highest  % lost  Least   Most
-    Resin         1       1     300.0   300.0    300.0   40.00  40.00  40.00
-    Resin     other       1                               0.00   0.00   0.00
-
-    To check: none
-
-    Rejected
-    File   Reason
-    b.csv  the first reading is too light (line 5)
-    c.csv  line 8: the mass isn't a number from -1e9 to 1e9
-
-    """
-  runs: List<Text> = [
-    run_of("25,0 30,10 35,20 40,10 150,10 195,10 200,1 205,10 300,10 320,6 650,6 655,9", "Resin"),
-    run_of("25,10 100,10 150,9 155,10 300,10 320,6 650,6", "Resin"),
-    run_of("25,10 150,10 300,10 320,6 650,6 700,over", "Resin"),
-  ]
-  expect_unsmoothed(runs, CommandResult { exit_code: 1, stdout: expected }, "--from 150 --to 650")
-}
-
-test "a range may start below zero, where a half rounds away from zero" with scenarios {
-  expected = """
-    a.csv: 1 step. Ice so far: 1 curve, 1 step, average onsets -10.0 °C
-    b.csv: 1 step. Ice so far: 2 curves, 2 steps, average onsets -10.1 °C
-
-    Steps
-    File   Material   Step  Onset °C  End °C  Mass lost  % lost
-    a.csv  Ice           1     -10.0    10.0      2.000   20.00
-    a.csv  Ice       total                        2.000   20.00
-    b.csv  Ice           1     -10.1     9.9      2.000   20.00
-    b.csv  Ice       total                        2.000   20.00
-
-    Materials
-    Material  Curves  Steps  Average onsets °C (curves in each)
-    Ice            2      2  -10.1 (2)
-
-    Summary
-    Material  Group  Curves  Onset °C  Lowest  Highest  % lost  Least   Most
-    Ice           1       2     -10.1   -10.1    -10.0   20.00  20.00  20.00
-    Ice       other       2                               0.00   0.00   0.00
-
-    To check: none
-
-    Rejected: none
-
-    """
-  runs: List<Text> = [
-    run_of("-100,11 -50,10 -10,10 10,8 50,8", "Ice"),
-    run_of("-100,12 -50,10 -10.1,10 9.9,8 50,8", "Ice"),
-  ]
-  expect_unsmoothed(runs, CommandResult { exit_code: 0, stdout: expected }, "--from -50")
-}
-
-// The next reading is `rise` tens of °C hotter, or fives if it's close, and `lost` tenths of a mg
-// lighter. This one is off by `fault` mg.
-data Reading { rise: Few, is_close: Bool, lost: Few, fault: Glitch? }
-type Few = Int where 0 <= it <= 4
-type Glitch = Int where -12 <= it <= 12
-type Runs = List<List<Reading>> where 1 <= it.size <= 3
-
-// This is in fives of °C, so that readings often fall just on an end of the range.
-type Fives = Int where -12 <= it <= 40
-
-// Returns the temperature and the mass in each row of a run that heats up from -50 °C.
-fn rows_from(readings: [Reading]) -> List<(Int, Amount)> {
-  var rows = List<(Int, Amount)>(), temperature = -50, mass = Amount(10)
-  for reading in readings {
-    rows.push((temperature, mass + Amount(reading.fault else 0)))
-    temperature += reading.rise * if reading.is_close { 5 } else { 10 }
-    mass -= Amount(0.1) * reading.lost
-  }
-
-  rows + [(temperature, mass), (temperature + 5, mass)]
-}
-
-// Whether the first of the rows that are `inside` is a high spike, or the last is a low one.
-fn has_spike_on_end(rows: [(Int, Amount)], inside: [Int]) -> Bool {
-  (some(first), some(last)) = (inside.first(), inside.last()) else return false
-  [(first, 1), (last, -1)].any(((at, sign)) => [at - 1, at + 1].all(beside => {
-    (temperature, mass) = rows.get(beside) else return false
-    (temperature - rows[at].0).abs() <= 10 and (rows[at].1 - mass) * sign * 50 > rows[first].1
-  }))
-}
-
-test "a range gives the same answers as cutting the other rows out of every file" (
-  runs: Runs,
-  from: Fives?,
-  to: Fives?,
-) with scenarios {
-  var options = ""
-  if from is some(fives) { options += " --from {5 * fives}" }
-  if to is some(fives) { options += " --to {5 * fives}" }
-  (low, high) = (5 * (from else -50), 5 * (to else 200_000))
-
-  with_tool(() => {
-    for index, readings in runs {
-      rows = rows_from(readings)
-      texts = rows.map(((temperature, mass)) => "{temperature},{mass}")
-
-      // Whatever was lost during a hold at --from is cut too.
-      start = rows.find_last_where(row => row.0 == low) else 0
-      indexes = List.filled_by(rows.size, at => at)
-      inside = indexes.filter(at => at >= start and low <= rows[at].0 <= high)
-
-      // Cutting would hide a spike on an end, so such a run is tried alone, and is blank here.
-      if low < high and has_spike_on_end(rows, inside) {
-        write_file("spiked/a", run_of(texts.join(" ")))
-        expect run_command("spiked --jobs 1{options}").exit_code == 1
-        for folder in ["whole", "cut"] { write_file("{folder}/{index}", "") }
-        continue
-      }
-
-      // A row that's cut leaves a blank line, so the others keep their numbers.
-      kept = indexes.map(at => if inside.has(at) { texts[at] } else { "" })
-      write_file("whole/{index}", run_of(texts.join(" ")))
-      write_file("cut/{index}", run_of(kept.join(" ")))
-    }
-
-    result = run_command("whole --jobs 1{options}")
-    if low >= high {
-      expect result.exit_code == 2 and result.stdout == ""
-      return
-    }
-
-    by_hand = run_command("cut --jobs 1")
-    stdout = by_hand.stdout.replace("the temperature never rises", "too few readings in the range")
-    expect result == CommandResult { ..by_hand, stdout }
-  })
-}
-
 test "a reading that's a little high makes no step on a plateau after drying" with scenarios {
   expected = """
     a.csv: 1 step. Resin so far: 1 curve, 1 step, average onsets 400.0 °C
@@ -1240,65 +877,6 @@ test "a reading that's passed over still counts in a gain, and isn't left out" w
     expect rows_of("Steps", result.stdout)
       == ["a M 1 300.0 320.0 40.00 40.00", "a M total 40.00 40.00"]
     expect rows_of("To check", result.stdout) == ["a gains 3.00%"]
-  })
-}
-
-test "--from at a hold starts at the hold's last reading" with scenarios {
-  expected = """
-    a.csv: 1 step. Resin so far: 1 curve, 1 step, average onsets 300.0 °C
-    b.csv: 1 step. Resin so far: 2 curves, 2 steps, average onsets 300.0 °C
-    c.csv: 1 step. Resin so far: 3 curves, 3 steps, average onsets 300.0 °C
-
-    Steps
-    File   Material   Step  Onset °C  End °C  Mass lost  % lost
-    a.csv  Resin         1     300.0   320.0     3.6000   40.00
-    a.csv  Resin     total                       3.6000   40.00
-    b.csv  Resin         1     300.0   320.0     3.6000   40.00
-    b.csv  Resin     total                       3.6000   40.00
-    c.csv  Resin         1     300.0   320.0     3.6000   40.00
-    c.csv  Resin     total                       3.6000   40.00
-
-    Materials
-    Material  Curves  Steps  Average onsets °C (curves in each)
-    Resin          3      3  300.0 (3)
-
-    Summary
-    Material  Group  Curves  Onset °C  Lowest  Highest  % lost  Least   Most
-    Resin         1       3     300.0   300.0    300.0   40.00  40.00  40.00
-    Resin     other       3                               0.00   0.00   0.00
-
-    To check: none
-
-    Rejected: none
-
-    """
-  runs: List<Text> = [
-    run_of("25,10 150,10 150,9.4 150,9 300,9 320,5.4 650,5.4", "Resin"),
-    run_of("150,0 150,9 300,9 320,5.4 650,5.4", "Resin"),
-    run_of("25,10 150,9 300,9 320,5.4 650,5.4", "Resin"),
-  ]
-  expect_unsmoothed(runs, CommandResult { exit_code: 0, stdout: expected }, "--from 150")
-}
-
-// This is in tenths of a mg, of 10 mg or more.
-type Moisture = List<Few> where it.size <= 5
-
-test "however a run dries during a hold at --from, its losses are on the dry basis" (
-  moisture: Moisture,
-  hold: Fives,
-  starts_cooler: Bool,
-) with scenarios {
-  held = List.filled_by(moisture.size + 1, at => {
-    "{5 * hold},{10 + Amount(0.1) * moisture[at..].sum()}"
-  })
-
-  rows = "{if starts_cooler { "-100,13 " } else { "" }}{held.join(" ")} 300,10 320,6 600,6"
-  with_tool(() => {
-    write_file("held/a", run_of(rows))
-    write_file("dry/a", run_of("{5 * hold},10 300,10 320,6 600,6"))
-    result = run_command("held --from {5 * hold}")
-    expect result == run_command("dry")
-      and rows_of("Steps", result.stdout)[1] == "a M total 4.000 40.00"
   })
 }
 

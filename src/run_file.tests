@@ -1,3 +1,4 @@
+import ./range { middle }
 import ./sample_runs { run_of }
 
 fn why_rejected(text: Str, range: Range = Range {}) -> Text {
@@ -328,32 +329,6 @@ test "a broken quoted comment is rejected with its line" {
 test "among the rows, any number of commas is a blank line, but nothing else is" {
   expect parse(run_of("25,10 {each(",", ",,,,")} 30,9")).curve.points.size == 2
   expect parse(run_of("25,10") + each(" ,\n", "\"\",\n", "\"# note\",\n")) fails :bad_temperature(4)
-}
-
-const middle = Range { from: 100, to: 200 }
-
-test "a fall in temperature or a bad row rejects a run, even outside the range" {
-  expect parse(run_of("25,10 24,10 100,10 200,9"), middle) fails :cools(1, 4)
-  expect parse(run_of("25,10 100,10 99,10 200,9"), middle) fails :cools(2, 5)
-  expect parse(run_of("25,10 100,10 200,9 300,9 250,9"), middle) fails :cools(4, 7)
-  expect parse(run_of("25,x 100,10 200,9"), middle) fails :bad_mass(3)
-  expect parse(run_of("100,10 200,9 300,x"), middle) fails :bad_mass(5)
-}
-
-test "too few readings in the range comes after a faulty row, and before a bad first mass" {
-  expect parse(run_of("25,10 30,10 35,x"), middle) fails :bad_mass(5)
-  expect parse(run_of("25,10 30,10 29,10"), middle) fails :cools(2, 5)
-  expect parse(run_of("25,0 100,0"), middle) fails :too_few_in_range
-}
-
-test "only the first mass in the range has to be above zero" {
-  expect parse(run_of("25,0 100,10 200,9"), middle).curve.total_loss() == 1
-  expect parse(run_of("25,10 100,0 200,9"), middle) fails :no_starting_mass
-}
-
-test "a hold at the range's start is still checked, and its last reading is the range's first" {
-  expect parse(run_of("100,10 100,x 100,9 200,8"), middle) fails :bad_mass(4)
-  expect parse(run_of("100,10 100,9 105,10 200,8"), middle) fails :first_too_light(4)
 }
 
 test "a bad reading at an end of the range isn't left out, and is reported with the file's line" {

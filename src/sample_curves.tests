@@ -10,6 +10,11 @@ pub fn evenly_spaced(masses: [Mass], gap: Int) -> Curve {
   through(List.filled_by(masses.size, at => (Temperature(gap * at), masses[at])))
 }
 
+// Returns readings of 10 mg at these temperatures, which needn't make a curve.
+pub fn readings_at(temperatures: [Temperature]) -> List<Point> {
+  temperatures.map(temperature => Point { temperature, mass: 10 })
+}
+
 pub fn point_at(temperature: F64, mass: F64) -> Point {
   Point {
     temperature: Degrees.from_float(temperature, :half_even) else panic("it's in range"),
