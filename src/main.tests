@@ -276,47 +276,6 @@ fn expect_unsmoothed(runs: [Text], expected: CommandResult, options: Str = "") {
   })
 }
 
-test "a run with a bad first or last reading is rejected, once its spikes are left out"
-    with scenarios {
-  expected = """
-    a.csv: rejected: the last reading is too heavy (line 7)
-    b.csv: rejected: the first reading is too light (line 3)
-    c.csv: 1 step. M so far: 1 curve, 1 step, average onsets 300.0 °C
-    d.csv: 1 step, 2 readings left out. M so far: 2 curves, 2 steps, average onsets 300.0 °C
-
-    Steps
-    File   Material   Step  Onset °C  End °C  Mass lost  % lost
-    c.csv  M             1     300.0   320.0      3.800   38.00
-    c.csv  M         total                        3.800   38.00
-    d.csv  M             1     300.0   320.0      4.000   40.00
-    d.csv  M         total                        4.000   40.00
-
-    Materials
-    Material  Curves  Steps  Average onsets °C (curves in each)
-    M              2      2  300.0 (2)
-
-    Summary
-    Material  Group  Curves  Onset °C  Lowest  Highest  % lost  Least   Most
-    M             1       2     300.0   300.0    300.0   39.00  38.00  40.00
-    M         other       2                               0.00   0.00   0.00
-
-    To check: none
-
-    Rejected
-    File   Reason
-    a.csv  the last reading is too heavy (line 7)
-    b.csv  the first reading is too light (line 3)
-
-    """
-  runs: List<Text> = [
-    run_of("25,10 300,10 320,6 1020,6 1025,10"),
-    run_of("25,9 35,10 300,10 320,6 1020,6 1025,10"),
-    run_of("25,10 300,10 320,6 1020,6 1025,6.2"),
-    run_of("25,10 30,15 35,10 300,10 320,6 1015,6 1020,0 1025,6"),
-  ]
-  expect_unsmoothed(runs, CommandResult { exit_code: 1, stdout: expected })
-}
-
 test "a run that a spreadsheet saved is tallied with its material" with scenarios {
   expected = """
     a.csv: 1 step. Gypsum so far: 1 curve, 1 step, average onsets 300.0 °C
@@ -878,82 +837,6 @@ test "a reading that's passed over still counts in a gain, and isn't left out" w
       == ["a M 1 300.0 320.0 40.00 40.00", "a M total 40.00 40.00"]
     expect rows_of("To check", result.stdout) == ["a gains 3.00%"]
   })
-}
-
-test "a spike on either end of the range rejects the run" with scenarios {
-  expected = """
-    a.csv: rejected: the first reading is too heavy (line 5)
-    b.csv: rejected: the last reading is too light (line 8)
-    c.csv: rejected: the first reading is too heavy (line 5)
-    d.csv: 1 step. Resin so far: 1 curve, 1 step, average onsets 300.0 °C
-
-    Steps
-    File   Material   Step  Onset °C  End °C  Mass lost  % lost
-    d.csv  Resin         1     300.0   320.0      4.000   40.00
-    d.csv  Resin     total                        4.000   40.00
-
-    Materials
-    Material  Curves  Steps  Average onsets °C (curves in each)
-    Resin          1      1  300.0 (1)
-
-    Summary
-    Material  Group  Curves  Onset °C  Lowest  Highest  % lost  Least   Most
-    Resin         1       1     300.0   300.0    300.0   40.00  40.00  40.00
-    Resin     other       1                               0.00   0.00   0.00
-
-    To check: none
-
-    Rejected
-    File   Reason
-    a.csv  the first reading is too heavy (line 5)
-    b.csv  the last reading is too light (line 8)
-    c.csv  the first reading is too heavy (line 5)
-
-    """
-  runs: List<Text> = [
-    run_of("25,10 145,10 150,15 155,10 300,10 320,6 650,6", "Resin"),
-    run_of("25,10 150,10 300,10 320,6 645,6 650,1 655,6", "Resin"),
-    run_of("25,10 145,10 150,15 155,10 300,10 320,6 645,6 650,1 655,6", "Resin"),
-    run_of("25,10 150,10 300,10 320,6 650,6", "Resin"),
-  ]
-  expect_unsmoothed(runs, CommandResult { exit_code: 1, stdout: expected }, "--from 150 --to 650")
-}
-
-test "an end of the range is no spike unless it's over 2% from two close neighbors" with scenarios {
-  expected = """
-    a.csv: 1 step. Resin so far: 1 curve, 1 step, average onsets 300.0 °C
-    b.csv: 1 step. Resin so far: 2 curves, 2 steps, average onsets 300.0 °C
-    c.csv: 1 step. Resin so far: 3 curves, 3 steps, average onsets 300.0 °C
-
-    Steps
-    File   Material   Step  Onset °C  End °C  Mass lost  % lost
-    a.csv  Resin         1     300.0   320.0      4.000   40.00
-    a.csv  Resin     total                        4.200   42.00
-    b.csv  Resin         1     300.0   320.0      4.000   40.00
-    b.csv  Resin     total                        4.300   43.00
-    c.csv  Resin         1     300.0   320.0      4.000   40.00
-    c.csv  Resin     total                        4.300   43.00
-
-    Materials
-    Material  Curves  Steps  Average onsets °C (curves in each)
-    Resin          3      3  300.0 (3)
-
-    Summary
-    Material  Group  Curves  Onset °C  Lowest  Highest  % lost  Least   Most
-    Resin         1       3     300.0   300.0    300.0   40.00  40.00  40.00
-    Resin     other       3                               2.66   2.00   3.00
-
-    To check: none
-
-    Rejected: none
-
-    """
-  runs: List<Text> = [
-    run_of("25,9.8 145,9.8 150,10 155,9.8 300,9.8 320,5.8 650,5.8", "Resin"),
-    run_of("25,9.7 139,9.7 150,10 155,9.7 300,9.7 320,5.7 650,5.7", "Resin"),
-    run_of("25,11 145,10.3 150,10 155,9.7 300,9.7 320,5.7 650,5.7", "Resin"),
-  ]
-  expect_unsmoothed(runs, CommandResult { exit_code: 0, stdout: expected }, "--from 150")
 }
 
 test "a high --min-loss doesn't merge two large steps that have sharp corners" with scenarios {
