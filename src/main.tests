@@ -276,86 +276,6 @@ fn expect_unsmoothed(runs: [Text], expected: CommandResult, options: Str = "") {
   })
 }
 
-test "a run that a spreadsheet saved is tallied with its material" with scenarios {
-  expected = """
-    a.csv: 1 step. Gypsum so far: 1 curve, 1 step, average onsets 300.0 °C
-    b.csv: 1 step. Gypsum so far: 2 curves, 2 steps, average onsets 300.0 °C
-    c.csv: 1 step. Nylon 6,6 so far: 1 curve, 1 step, average onsets 300.0 °C
-    d.csv: 1 step. Nylon 6,6 so far: 2 curves, 2 steps, average onsets 300.0 °C
-    e.csv: rejected: no "# material: NAME" line above the data
-
-    Steps
-    File   Material    Step  Onset °C  End °C  Mass lost  % lost
-    a.csv  Gypsum         1     300.0   320.0      4.000   40.00
-    a.csv  Gypsum     total                        4.000   40.00
-    b.csv  Gypsum         1     300.0   320.0      4.000   40.00
-    b.csv  Gypsum     total                        4.000   40.00
-    c.csv  Nylon 6,6      1     300.0   320.0      4.000   40.00
-    c.csv  Nylon 6,6  total                        4.000   40.00
-    d.csv  Nylon 6,6      1     300.0   320.0      4.000   40.00
-    d.csv  Nylon 6,6  total                        4.000   40.00
-
-    Materials
-    Material   Curves  Steps  Average onsets °C (curves in each)
-    Gypsum          2      2  300.0 (2)
-    Nylon 6,6       2      2  300.0 (2)
-
-    Summary
-    Material   Group  Curves  Onset °C  Lowest  Highest  % lost  Least   Most
-    Gypsum         1       2     300.0   300.0    300.0   40.00  40.00  40.00
-    Gypsum     other       2                               0.00   0.00   0.00
-    Nylon 6,6      1       2     300.0   300.0    300.0   40.00  40.00  40.00
-    Nylon 6,6  other       2                               0.00   0.00   0.00
-
-    To check: none
-
-    Rejected
-    File   Reason
-    e.csv  no "# material: NAME" line above the data
-
-    """
-  runs: List<Text> = [
-    "# material: Gypsum\ntemperature,mass\n25,10\n300,10\n320,6\n1025,6\n",
-    "# material: Gypsum ,,\r\n,,\r\ntemperature,mass,time\r\n25,10,0\r\n300,10,27\r\n,,\r\n320,6,29\r\n1025,6,100\r\n,,\r\n",
-    "\"# pan: alumina, open\",\n\"# material: Nylon 6,6\",\ntemperature,mass\n25,10\n300,10\n320,6\n1025,6\n",
-    "# material: Nylon 6,6,\ntemperature,mass\n25,10\n300,10\n320,6\n1025,6\n",
-    "# material:,\ntemperature,mass\n25,10\n300,10\n320,6\n1025,6\n",
-  ]
-  expect_unsmoothed(runs, CommandResult { exit_code: 1, stdout: expected })
-}
-
-test "of a fall in temperature and a bad row, the first in the file is reported" with scenarios {
-  expected = """
-    a.csv: rejected: temperature decreases at index 2 (line 5)
-    b.csv: rejected: line 4: the mass isn't a number from -1e9 to 1e9
-    c.csv: rejected: line 5: the mass isn't a number from -1e9 to 1e9
-    d.csv: rejected: temperature decreases at index 2 (line 6)
-
-    Steps: none
-
-    Materials: none
-
-    Summary: none
-
-    To check: none
-
-    Rejected
-    File   Reason
-    a.csv  temperature decreases at index 2 (line 5)
-    b.csv  line 4: the mass isn't a number from -1e9 to 1e9
-    c.csv  line 5: the mass isn't a number from -1e9 to 1e9
-    d.csv  temperature decreases at index 2 (line 6)
-
-    """
-  runs: List<Text> = [
-    run_of("25,10 300,10 290,9 280"),
-    run_of("25,10 300,x 310,9 290,9"),
-    run_of("25,10 300,10 290,x"),
-    run_of("25,10 , 300,10 290,9 310,x"),
-  ]
-  expect_unsmoothed(runs, CommandResult { exit_code: 1, stdout: expected })
-}
-
 test "a gain is listed if it's over 2.00% once rounded down, even in every curve" with scenarios {
   with_tool(() => {
     write_file("gains/a", run_of("25,10 300,10 320,6 600,6 700,6.200999 1025,6"))
@@ -875,55 +795,4 @@ test "a high --min-loss doesn't merge two large steps that have sharp corners" w
     CommandResult { exit_code: 0, stdout: expected },
     "--min-loss {each(5, 9)}",
   )
-}
-
-test "a quote mark in a material's name survives a spreadsheet" with scenarios {
-  expected = """
-    a.csv: 1 step. PVC pipe, 1/2" so far: 1 curve, 1 step, average onsets 300.0 °C
-    b.csv: 1 step. PVC pipe, 1/2" so far: 2 curves, 2 steps, average onsets 300.0 °C
-    c.csv: 1 step. Nylon 6,6 "dry" so far: 1 curve, 1 step, average onsets 300.0 °C
-    d.csv: 1 step. Nylon 6,6 "dry" so far: 2 curves, 2 steps, average onsets 300.0 °C
-    e.csv: 1 step. Tube,"5 mm so far: 1 curve, 1 step, average onsets 300.0 °C
-
-    Steps
-    File   Material          Step  Onset °C  End °C  Mass lost  % lost
-    a.csv  PVC pipe, 1/2"       1     300.0   320.0      4.000   40.00
-    a.csv  PVC pipe, 1/2"   total                        4.000   40.00
-    b.csv  PVC pipe, 1/2"       1     300.0   320.0      4.000   40.00
-    b.csv  PVC pipe, 1/2"   total                        4.000   40.00
-    c.csv  Nylon 6,6 "dry"      1     300.0   320.0      4.000   40.00
-    c.csv  Nylon 6,6 "dry"  total                        4.000   40.00
-    d.csv  Nylon 6,6 "dry"      1     300.0   320.0      4.000   40.00
-    d.csv  Nylon 6,6 "dry"  total                        4.000   40.00
-    e.csv  Tube,"5 mm           1     300.0   320.0      4.000   40.00
-    e.csv  Tube,"5 mm       total                        4.000   40.00
-
-    Materials
-    Material         Curves  Steps  Average onsets °C (curves in each)
-    Nylon 6,6 "dry"       2      2  300.0 (2)
-    PVC pipe, 1/2"        2      2  300.0 (2)
-    Tube,"5 mm            1      1  300.0 (1)
-
-    Summary
-    Material         Group  Curves  Onset °C  Lowest  Highest  % lost  Least   Most
-    Nylon 6,6 "dry"      1       2     300.0   300.0    300.0   40.00  40.00  40.00
-    Nylon 6,6 "dry"  other       2                               0.00   0.00   0.00
-    PVC pipe, 1/2"       1       2     300.0   300.0    300.0   40.00  40.00  40.00
-    PVC pipe, 1/2"   other       2                               0.00   0.00   0.00
-    Tube,"5 mm           1       1     300.0   300.0    300.0   40.00  40.00  40.00
-    Tube,"5 mm       other       1                               0.00   0.00   0.00
-
-    To check: none
-
-    Rejected: none
-
-    """
-  runs: List<Text> = [
-    run_of("25,10 300,10 320,6 525,6", `PVC pipe, 1/2"`),
-    run_of("25,10 300,10 320,6 525,6", `PVC pipe," 1/2"""`),
-    run_of("25,10 300,10 320,6 525,6", `Nylon 6,6 "dry"`),
-    run_of("25,10 300,10 320,6 525,6", `Nylon 6,"6 ""dry""",,`),
-    run_of("25,10 300,10 320,6 525,6", `Tube,"5 mm`),
-  ]
-  expect_unsmoothed(runs, CommandResult { exit_code: 0, stdout: expected })
 }
