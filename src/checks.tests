@@ -1,6 +1,10 @@
+import server/scenarios { run_command, write_file }
 import ./clusters { Cluster, Place }
 import ./curve { Temperature }
 import ./groups
+import ./main { run_unsmoothed, with_tool }
+import ./printouts { rows_of, saved_printout }
+import ./sample_runs { run_of }
 
 fn step_at(onset: Onset, loss: Share = 4000) -> PrintedStep {
   PrintedStep { place: Place { onset, number: 1 }, loss }
@@ -61,4 +65,80 @@ test "the loss in no step may be just 2 points from the material's median" {
     [500, 500, 300, 700, 299, 701].map(loss => PrintedCurve { ..run_with([]), other_loss: loss })
   expect reasons_among(curves)
     == [[], [], [], [], [:odd_other_loss(299, 500)], [:odd_other_loss(701, 500)]]
+}
+
+// The same rules, and gains, through the whole command.
+
+test "a damp run has an extra step, and the other steps are still matched" with scenarios {
+  runs: List<Text> = [
+    run_of(
+      "25,10 60,10 70,9.8 160,9.8 170,8.6 470,8.6 480,6.7 725,6.7 735,3.7 1025,3.7",
+      "Oxalate",
+    ),
+    run_of("25,10 160,10 170,8.77 470.5,8.77 480.5,6.87 725,6.87 735,3.87 1025,3.87", "Oxalate"),
+    run_of("25,10 162,10 172,8.78 472,8.78 482,6.88 727,6.88 737,3.88 1025,3.88", "Oxalate"),
+    run_of("25,10 468.5,10 478.5,8 729,8 739,4.85 1025,4.85", "Oxalate"),
+  ]
+
+  printed = run_unsmoothed(runs)
+  expect rows_of("Materials", printed) == ["Oxalate 4 12 60.0 (1), 160.7 (3), 470.3 (4), 726.5 (4)"]
+  expect rows_of("To check", printed)
+    == ["a.csv extra step at 60.0 °C", "d.csv no step near 160.7 °C"]
+  expect printed == saved_printout("checks-extra-step")
+}
+
+test "a run that stops early lacks nothing beyond its end" with scenarios {
+  runs: List<Text> = [
+    run_of("25,10 300,10 310,6 700,6 710,5 1025,5"),
+    run_of("25,10 300,10 310,6 525,6"),
+    run_of("25,10 300,10 310,6 525,6"),
+    run_of("25,10 300,10 310,6 525,6 535,5 1025,5", "N"),
+    run_of("25,10 300,10 310,6 525,6", "N"),  // It just reaches d.csv's second step.
+  ]
+
+  printed = run_unsmoothed(runs)
+  expect rows_of("To check", printed) == ["e.csv no step near 525.0 °C"]
+  expect printed == saved_printout("checks-short-run")
+}
+
+test "a step is listed if it's far from its group's median" with scenarios {
+  runs: List<Text> = [
+    run_of("25,10 300,10 310,6 1025,6"),
+    run_of("25,10 310,10 320,5.8 1025,5.8"),  // This is just 10 °C and 2 points off.
+    run_of("25,10 310.5,10 320.5,6.21 1025,6.21"),
+    run_of("25,10 290,10 300,5.95 1025,5.95"),
+  ]
+
+  printed = run_unsmoothed(runs)
+  expect rows_of("To check", printed) == [
+    "c.csv step 1 starts at 310.5 °C, usually 300.0 °C",
+    "c.csv step 1 loses 37.90%, usually 40.00%",
+  ]
+  expect printed == saved_printout("checks-far-from-median")
+}
+
+test "a loss in no step and a gain are reasons to check a curve" with scenarios {
+  runs: List<Text> = [
+    run_of("25,10 300,10 310,6 1025,6"),
+    run_of("25,10 300,10 310,6 1025,6 1025,3"),
+    run_of("25,10 300,10 310,6 1025,6 1025,5.8"),  // This is just 2 points off.
+    run_of("25,10 300,10 310,6 1025,6"),
+    run_of("25,10 300,10 320,9.2 600,9.2 700,10.2 1025,10.2", "Metal"),
+  ]
+
+  printed = run_unsmoothed(runs)
+  expect rows_of("To check", printed)
+    == ["b.csv loses 30.00% in no step, usually 0.00%", "e.csv gains 10.00%"]
+  expect printed == saved_printout("checks-other-loss-and-gain")
+}
+
+test "a gain is listed if it's over 2.00% once rounded down, even in every curve" with scenarios {
+  with_tool(() => {
+    write_file("gains/a", run_of("25,10 300,10 320,6 600,6 700,6.200999 1025,6"))
+    write_file("gains/b", run_of("25,10 300,10 320,6 600,6 700,6.1 800,6.201 1025,6"))
+    write_file("gains/c", run_of("25,10 300,10 320,6 600,6 700,6.201 1025,6"))
+    result = run_command("gains")
+    expect result.exit_code == 0
+    expect rows_of("To check", result.stdout) == ["b gains 2.01%", "c gains 2.01%"]
+  })
 }

@@ -1,5 +1,9 @@
+import server/scenarios { run_command }
 import ./clusters { Onset, Place }
+import ./main { run_unsmoothed, with_tool }
 import ./plain_groups
+import ./printouts { rows_of, saved_printout }
+import ./sample_runs { run_of }
 
 fn groups_of(curves: [List<Onset>], max_gap: MaxGap = 25.0) -> List<Group> {
   var sorted = List<Cluster>()
@@ -63,4 +67,61 @@ test "the groups agree with a plain model's" (drawn: List<Steps>, gap: Gap) {
     expect group.span == Span { first: places[0], last: places[places.size - 1] }
     expect group.size == steps.size and group.average.units == plain_groups.average_of(steps)
   }
+}
+
+// The same rules, through the whole command.
+
+test "--match sets how far apart a group's neighboring onsets may be" with scenarios {
+  with_tool(() => {
+    expect rows_of("Materials", run_command("runs --match 20").stdout)
+      == ["Gypsum 2 3 110.0 (2), 600.0 (1)"]
+
+    apart = run_command("runs --match 19.99")
+    expect rows_of("Materials", apart.stdout) == ["Gypsum 2 3 100.0 (1), 120.0 (1), 600.0 (1)"]
+    expect apart.stdout.contains("2 curves, 3 steps, average onsets 100.0, 120.0, 600.0 °C\n")
+  })
+}
+
+test "onsets that are each within --match of the next are one group" with scenarios {
+  runs: List<Text> = [
+    run_of("25,10 300,10 310,6 1025,6"),
+    run_of("25,10 350,10 360,6 1025,6"),
+    run_of("25,10 325,10 335,6 1025,6"),      // This joins the first two.
+    run_of("25,10 375.5,10 385.5,6 1025,6"),  // This is 25.5 °C from the next.
+  ]
+
+  printed = run_unsmoothed(runs)
+  expect rows_of("Materials", printed) == ["M 4 4 325.0 (3), 375.5 (1)"]
+  expect printed == saved_printout("groups-chain")
+}
+
+test "a wider --match joins groups, and a quoted comment takes in its later cells" with scenarios {
+  runs: List<Text> = [
+    run_of("25,10 300,10 310,6 1025,6"),
+    run_of("25,10 350,10 360,6 1025,6"),
+    run_of("25,10 325,10 335,6 1025,6"),
+    run_of("25,10 375.5,10 385.5,6 1025,6"),
+    "\"# material: Nylon 6\",6\ntemperature,mass\n25,10\n400,10\n410,1\n1025,1\n",
+    "\"# material: Nylon 6\",\"6\",,\ntemperature,mass\n25,10\n402,10\n412,1\n1025,1\n",
+  ]
+
+  printed = run_unsmoothed(runs, "--match 25.5")
+  expect rows_of("Materials", printed) == ["M 4 4 337.6 (4)", "Nylon 6,6 2 2 401.0 (2)"]
+  expect printed == saved_printout("groups-wider-match")
+}
+
+test "two close steps of one curve are never in one group" with scenarios {
+  runs: List<Text> = [
+    run_of("25,10 300,10 302,9 316,9 318,8 1025,8"),
+    run_of("25,10 310,10 312,9 318,9 320,8 1025,8"),
+    run_of("25,10 300,10 302,9 320,9 322,8 1025,8", "N"),
+    run_of("25,10 310,10 312,9 1025,9", "N"),
+    run_of("25,10 300,10 302,9 320,9 322,8 1025,8", "P"),
+    run_of("25,10 309,10 311,9 1025,9", "P"),
+  ]
+
+  printed = run_unsmoothed(runs)
+  expect rows_of("Materials", printed)
+    == ["M 2 4 305.0 (2), 317.0 (2)", "N 2 3 300.0 (1), 315.0 (2)", "P 2 3 304.5 (2), 320.0 (1)"]
+  expect printed == saved_printout("groups-close-steps")
 }

@@ -191,17 +191,6 @@ test "the options change what counts as a step" with scenarios {
   })
 }
 
-test "--match sets how far apart a group's neighboring onsets may be" with scenarios {
-  with_tool(() => {
-    expect rows_of("Materials", run_command("runs --match 20").stdout)
-      == ["Gypsum 2 3 110.0 (2), 600.0 (1)"]
-
-    apart = run_command("runs --match 19.99")
-    expect rows_of("Materials", apart.stdout) == ["Gypsum 2 3 100.0 (1), 120.0 (1), 600.0 (1)"]
-    expect apart.stdout.contains("2 curves, 3 steps, average onsets 100.0, 120.0, 600.0 °C\n")
-  })
-}
-
 // Expects a drop from 10 mg to `left` to be a step, and the least bit smaller one not to be.
 fn expect_smallest_step(left: Amount, options: Str) {
   with_tool(() => {
@@ -274,390 +263,6 @@ fn expect_unsmoothed(runs: [Text], expected: CommandResult, options: Str = "") {
     for index, text in runs { write_file("given/{Char(u8('a' + index))}.csv", text) }
     expect run_command("given --window 0 --jobs 1 {options}") == expected
   })
-}
-
-test "a gain is listed if it's over 2.00% once rounded down, even in every curve" with scenarios {
-  with_tool(() => {
-    write_file("gains/a", run_of("25,10 300,10 320,6 600,6 700,6.200999 1025,6"))
-    write_file("gains/b", run_of("25,10 300,10 320,6 600,6 700,6.1 800,6.201 1025,6"))
-    write_file("gains/c", run_of("25,10 300,10 320,6 600,6 700,6.201 1025,6"))
-    result = run_command("gains")
-    expect result.exit_code == 0
-    expect rows_of("To check", result.stdout) == ["b gains 2.01%", "c gains 2.01%"]
-  })
-}
-
-test "a damp run has an extra step, and the other steps are still matched" with scenarios {
-  expected = """
-    a.csv: 4 steps. Oxalate so far: 1 curve, 4 steps, average onsets 60.0, 160.0, 470.0, 725.0 °C
-    b.csv: 3 steps. Oxalate so far: 2 curves, 7 steps, average onsets 60.0, 160.0, 470.3, 725.0 °C
-    c.csv: 3 steps. Oxalate so far: 3 curves, 10 steps, average onsets 60.0, 160.7, 470.8, 725.7 °C
-    d.csv: 2 steps. Oxalate so far: 4 curves, 12 steps, average onsets 60.0, 160.7, 470.3, 726.5 °C
-
-    Steps
-    File   Material   Step  Onset °C  End °C  Mass lost  % lost
-    a.csv  Oxalate       1      60.0    70.0      0.200    2.00
-    a.csv  Oxalate       2     160.0   170.0      1.200   12.00
-    a.csv  Oxalate       3     470.0   480.0      1.900   19.00
-    a.csv  Oxalate       4     725.0   735.0      3.000   30.00
-    a.csv  Oxalate   total                        6.300   63.00
-    b.csv  Oxalate       1     160.0   170.0      1.230   12.30
-    b.csv  Oxalate       2     470.5   480.5      1.900   19.00
-    b.csv  Oxalate       3     725.0   735.0      3.000   30.00
-    b.csv  Oxalate   total                        6.130   61.30
-    c.csv  Oxalate       1     162.0   172.0      1.220   12.20
-    c.csv  Oxalate       2     472.0   482.0      1.900   19.00
-    c.csv  Oxalate       3     727.0   737.0      3.000   30.00
-    c.csv  Oxalate   total                        6.120   61.20
-    d.csv  Oxalate       1     468.5   478.5      2.000   20.00
-    d.csv  Oxalate       2     729.0   739.0      3.150   31.50
-    d.csv  Oxalate   total                        5.150   51.50
-
-    Materials
-    Material  Curves  Steps  Average onsets °C (curves in each)
-    Oxalate        4     12  60.0 (1), 160.7 (3), 470.3 (4), 726.5 (4)
-
-    Summary
-    Material  Group  Curves  Onset °C  Lowest  Highest  % lost  Least   Most
-    Oxalate       1       1      60.0    60.0     60.0    2.00   2.00   2.00
-    Oxalate       2       3     160.7   160.0    162.0   12.16  12.00  12.30
-    Oxalate       3       4     470.3   468.5    472.0   19.25  19.00  20.00
-    Oxalate       4       4     726.5   725.0    729.0   30.37  30.00  31.50
-    Oxalate   other       4                               0.00   0.00   0.00
-
-    To check
-    File   Reason
-    a.csv  extra step at 60.0 °C
-    d.csv  no step near 160.7 °C
-
-    Rejected: none
-
-    """
-  runs: List<Text> = [
-    run_of(
-      "25,10 60,10 70,9.8 160,9.8 170,8.6 470,8.6 480,6.7 725,6.7 735,3.7 1025,3.7",
-      "Oxalate",
-    ),
-    run_of("25,10 160,10 170,8.77 470.5,8.77 480.5,6.87 725,6.87 735,3.87 1025,3.87", "Oxalate"),
-    run_of("25,10 162,10 172,8.78 472,8.78 482,6.88 727,6.88 737,3.88 1025,3.88", "Oxalate"),
-    run_of("25,10 468.5,10 478.5,8 729,8 739,4.85 1025,4.85", "Oxalate"),
-  ]
-  expect_unsmoothed(runs, CommandResult { exit_code: 0, stdout: expected })
-}
-
-test "onsets that are each within --match of the next are one group" with scenarios {
-  expected = """
-    a.csv: 1 step. M so far: 1 curve, 1 step, average onsets 300.0 °C
-    b.csv: 1 step. M so far: 2 curves, 2 steps, average onsets 300.0, 350.0 °C
-    c.csv: 1 step. M so far: 3 curves, 3 steps, average onsets 325.0 °C
-    d.csv: 1 step. M so far: 4 curves, 4 steps, average onsets 325.0, 375.5 °C
-
-    Steps
-    File   Material   Step  Onset °C  End °C  Mass lost  % lost
-    a.csv  M             1     300.0   310.0      4.000   40.00
-    a.csv  M         total                        4.000   40.00
-    b.csv  M             1     350.0   360.0      4.000   40.00
-    b.csv  M         total                        4.000   40.00
-    c.csv  M             1     325.0   335.0      4.000   40.00
-    c.csv  M         total                        4.000   40.00
-    d.csv  M             1     375.5   385.5      4.000   40.00
-    d.csv  M         total                        4.000   40.00
-
-    Materials
-    Material  Curves  Steps  Average onsets °C (curves in each)
-    M              4      4  325.0 (3), 375.5 (1)
-
-    Summary
-    Material  Group  Curves  Onset °C  Lowest  Highest  % lost  Least   Most
-    M             1       3     325.0   300.0    350.0   40.00  40.00  40.00
-    M             2       1     375.5   375.5    375.5   40.00  40.00  40.00
-    M         other       4                               0.00   0.00   0.00
-
-    To check
-    File   Reason
-    a.csv  step 1 starts at 300.0 °C, usually 325.0 °C
-    b.csv  step 1 starts at 350.0 °C, usually 325.0 °C
-    d.csv  no step near 325.0 °C
-    d.csv  extra step at 375.5 °C
-
-    Rejected: none
-
-    """
-  runs: List<Text> = [
-    run_of("25,10 300,10 310,6 1025,6"),
-    run_of("25,10 350,10 360,6 1025,6"),
-    run_of("25,10 325,10 335,6 1025,6"),
-    run_of("25,10 375.5,10 385.5,6 1025,6"),
-  ]
-  expect_unsmoothed(runs, CommandResult { exit_code: 0, stdout: expected })
-}
-
-test "a wider --match joins groups, and a quoted comment takes in its later cells" with scenarios {
-  expected = """
-    a.csv: 1 step. M so far: 1 curve, 1 step, average onsets 300.0 °C
-    b.csv: 1 step. M so far: 2 curves, 2 steps, average onsets 300.0, 350.0 °C
-    c.csv: 1 step. M so far: 3 curves, 3 steps, average onsets 325.0 °C
-    d.csv: 1 step. M so far: 4 curves, 4 steps, average onsets 337.6 °C
-    e.csv: 1 step. Nylon 6,6 so far: 1 curve, 1 step, average onsets 400.0 °C
-    f.csv: 1 step. Nylon 6,6 so far: 2 curves, 2 steps, average onsets 401.0 °C
-
-    Steps
-    File   Material    Step  Onset °C  End °C  Mass lost  % lost
-    a.csv  M              1     300.0   310.0      4.000   40.00
-    a.csv  M          total                        4.000   40.00
-    b.csv  M              1     350.0   360.0      4.000   40.00
-    b.csv  M          total                        4.000   40.00
-    c.csv  M              1     325.0   335.0      4.000   40.00
-    c.csv  M          total                        4.000   40.00
-    d.csv  M              1     375.5   385.5      4.000   40.00
-    d.csv  M          total                        4.000   40.00
-    e.csv  Nylon 6,6      1     400.0   410.0      9.000   90.00
-    e.csv  Nylon 6,6  total                        9.000   90.00
-    f.csv  Nylon 6,6      1     402.0   412.0      9.000   90.00
-    f.csv  Nylon 6,6  total                        9.000   90.00
-
-    Materials
-    Material   Curves  Steps  Average onsets °C (curves in each)
-    M               4      4  337.6 (4)
-    Nylon 6,6       2      2  401.0 (2)
-
-    Summary
-    Material   Group  Curves  Onset °C  Lowest  Highest  % lost  Least   Most
-    M              1       4     337.6   300.0    375.5   40.00  40.00  40.00
-    M          other       4                               0.00   0.00   0.00
-    Nylon 6,6      1       2     401.0   400.0    402.0   90.00  90.00  90.00
-    Nylon 6,6  other       2                               0.00   0.00   0.00
-
-    To check
-    File   Reason
-    a.csv  step 1 starts at 300.0 °C, usually 325.0 °C
-    b.csv  step 1 starts at 350.0 °C, usually 325.0 °C
-    d.csv  step 1 starts at 375.5 °C, usually 325.0 °C
-
-    Rejected: none
-
-    """
-  runs: List<Text> = [
-    run_of("25,10 300,10 310,6 1025,6"),
-    run_of("25,10 350,10 360,6 1025,6"),
-    run_of("25,10 325,10 335,6 1025,6"),
-    run_of("25,10 375.5,10 385.5,6 1025,6"),
-    "\"# material: Nylon 6\",6\ntemperature,mass\n25,10\n400,10\n410,1\n1025,1\n",
-    "\"# material: Nylon 6\",\"6\",,\ntemperature,mass\n25,10\n402,10\n412,1\n1025,1\n",
-  ]
-  expect_unsmoothed(runs, CommandResult { exit_code: 0, stdout: expected }, "--match 25.5")
-}
-
-test "two close steps of one curve are never in one group" with scenarios {
-  expected = """
-    a.csv: 2 steps. M so far: 1 curve, 2 steps, average onsets 300.0, 316.0 °C
-    b.csv: 2 steps. M so far: 2 curves, 4 steps, average onsets 305.0, 317.0 °C
-    c.csv: 2 steps. N so far: 1 curve, 2 steps, average onsets 300.0, 320.0 °C
-    d.csv: 1 step. N so far: 2 curves, 3 steps, average onsets 300.0, 315.0 °C
-    e.csv: 2 steps. P so far: 1 curve, 2 steps, average onsets 300.0, 320.0 °C
-    f.csv: 1 step. P so far: 2 curves, 3 steps, average onsets 304.5, 320.0 °C
-
-    Steps
-    File   Material   Step  Onset °C  End °C  Mass lost  % lost
-    a.csv  M             1     300.0   302.0      1.000   10.00
-    a.csv  M             2     316.0   318.0      1.000   10.00
-    a.csv  M         total                        2.000   20.00
-    b.csv  M             1     310.0   312.0      1.000   10.00
-    b.csv  M             2     318.0   320.0      1.000   10.00
-    b.csv  M         total                        2.000   20.00
-    c.csv  N             1     300.0   302.0      1.000   10.00
-    c.csv  N             2     320.0   322.0      1.000   10.00
-    c.csv  N         total                        2.000   20.00
-    d.csv  N             1     310.0   312.0      1.000   10.00
-    d.csv  N         total                        1.000   10.00
-    e.csv  P             1     300.0   302.0      1.000   10.00
-    e.csv  P             2     320.0   322.0      1.000   10.00
-    e.csv  P         total                        2.000   20.00
-    f.csv  P             1     309.0   311.0      1.000   10.00
-    f.csv  P         total                        1.000   10.00
-
-    Materials
-    Material  Curves  Steps  Average onsets °C (curves in each)
-    M              2      4  305.0 (2), 317.0 (2)
-    N              2      3  300.0 (1), 315.0 (2)
-    P              2      3  304.5 (2), 320.0 (1)
-
-    Summary
-    Material  Group  Curves  Onset °C  Lowest  Highest  % lost  Least   Most
-    M             1       2     305.0   300.0    310.0   10.00  10.00  10.00
-    M             2       2     317.0   316.0    318.0   10.00  10.00  10.00
-    M         other       2                               0.00   0.00   0.00
-    N             1       1     300.0   300.0    300.0   10.00  10.00  10.00
-    N             2       2     315.0   310.0    320.0   10.00  10.00  10.00
-    N         other       2                               0.00   0.00   0.00
-    P             1       2     304.5   300.0    309.0   10.00  10.00  10.00
-    P             2       1     320.0   320.0    320.0   10.00  10.00  10.00
-    P         other       2                               0.00   0.00   0.00
-
-    To check
-    File   Reason
-    d.csv  no step near 300.0 °C
-    f.csv  no step near 320.0 °C
-
-    Rejected: none
-
-    """
-  runs: List<Text> = [
-    run_of("25,10 300,10 302,9 316,9 318,8 1025,8"),
-    run_of("25,10 310,10 312,9 318,9 320,8 1025,8"),
-    run_of("25,10 300,10 302,9 320,9 322,8 1025,8", "N"),
-    run_of("25,10 310,10 312,9 1025,9", "N"),
-    run_of("25,10 300,10 302,9 320,9 322,8 1025,8", "P"),
-    run_of("25,10 309,10 311,9 1025,9", "P"),
-  ]
-  expect_unsmoothed(runs, CommandResult { exit_code: 0, stdout: expected })
-}
-
-test "a run that stops early lacks nothing beyond its end" with scenarios {
-  expected = """
-    a.csv: 2 steps. M so far: 1 curve, 2 steps, average onsets 300.0, 700.0 °C
-    b.csv: 1 step. M so far: 2 curves, 3 steps, average onsets 300.0, 700.0 °C
-    c.csv: 1 step. M so far: 3 curves, 4 steps, average onsets 300.0, 700.0 °C
-    d.csv: 2 steps. N so far: 1 curve, 2 steps, average onsets 300.0, 525.0 °C
-    e.csv: 1 step. N so far: 2 curves, 3 steps, average onsets 300.0, 525.0 °C
-
-    Steps
-    File   Material   Step  Onset °C  End °C  Mass lost  % lost
-    a.csv  M             1     300.0   310.0      4.000   40.00
-    a.csv  M             2     700.0   710.0      1.000   10.00
-    a.csv  M         total                        5.000   50.00
-    b.csv  M             1     300.0   310.0      4.000   40.00
-    b.csv  M         total                        4.000   40.00
-    c.csv  M             1     300.0   310.0      4.000   40.00
-    c.csv  M         total                        4.000   40.00
-    d.csv  N             1     300.0   310.0      4.000   40.00
-    d.csv  N             2     525.0   535.0      1.000   10.00
-    d.csv  N         total                        5.000   50.00
-    e.csv  N             1     300.0   310.0      4.000   40.00
-    e.csv  N         total                        4.000   40.00
-
-    Materials
-    Material  Curves  Steps  Average onsets °C (curves in each)
-    M              3      4  300.0 (3), 700.0 (1)
-    N              2      3  300.0 (2), 525.0 (1)
-
-    Summary
-    Material  Group  Curves  Onset °C  Lowest  Highest  % lost  Least   Most
-    M             1       3     300.0   300.0    300.0   40.00  40.00  40.00
-    M             2       1     700.0   700.0    700.0   10.00  10.00  10.00
-    M         other       3                               0.00   0.00   0.00
-    N             1       2     300.0   300.0    300.0   40.00  40.00  40.00
-    N             2       1     525.0   525.0    525.0   10.00  10.00  10.00
-    N         other       2                               0.00   0.00   0.00
-
-    To check
-    File   Reason
-    e.csv  no step near 525.0 °C
-
-    Rejected: none
-
-    """
-  runs: List<Text> = [
-    run_of("25,10 300,10 310,6 700,6 710,5 1025,5"),
-    run_of("25,10 300,10 310,6 525,6"),
-    run_of("25,10 300,10 310,6 525,6"),
-    run_of("25,10 300,10 310,6 525,6 535,5 1025,5", "N"),
-    run_of("25,10 300,10 310,6 525,6", "N"),
-  ]
-  expect_unsmoothed(runs, CommandResult { exit_code: 0, stdout: expected })
-}
-
-test "a step is listed if it's far from its group's median" with scenarios {
-  expected = """
-    a.csv: 1 step. M so far: 1 curve, 1 step, average onsets 300.0 °C
-    b.csv: 1 step. M so far: 2 curves, 2 steps, average onsets 305.0 °C
-    c.csv: 1 step. M so far: 3 curves, 3 steps, average onsets 306.8 °C
-    d.csv: 1 step. M so far: 4 curves, 4 steps, average onsets 302.6 °C
-
-    Steps
-    File   Material   Step  Onset °C  End °C  Mass lost  % lost
-    a.csv  M             1     300.0   310.0      4.000   40.00
-    a.csv  M         total                        4.000   40.00
-    b.csv  M             1     310.0   320.0      4.200   42.00
-    b.csv  M         total                        4.200   42.00
-    c.csv  M             1     310.5   320.5      3.790   37.90
-    c.csv  M         total                        3.790   37.90
-    d.csv  M             1     290.0   300.0      4.050   40.50
-    d.csv  M         total                        4.050   40.50
-
-    Materials
-    Material  Curves  Steps  Average onsets °C (curves in each)
-    M              4      4  302.6 (4)
-
-    Summary
-    Material  Group  Curves  Onset °C  Lowest  Highest  % lost  Least   Most
-    M             1       4     302.6   290.0    310.5   40.10  37.90  42.00
-    M         other       4                               0.00   0.00   0.00
-
-    To check
-    File   Reason
-    c.csv  step 1 starts at 310.5 °C, usually 300.0 °C
-    c.csv  step 1 loses 37.90%, usually 40.00%
-
-    Rejected: none
-
-    """
-  runs: List<Text> = [
-    run_of("25,10 300,10 310,6 1025,6"),
-    run_of("25,10 310,10 320,5.8 1025,5.8"),
-    run_of("25,10 310.5,10 320.5,6.21 1025,6.21"),
-    run_of("25,10 290,10 300,5.95 1025,5.95"),
-  ]
-  expect_unsmoothed(runs, CommandResult { exit_code: 0, stdout: expected })
-}
-
-test "a loss in no step and a gain are reasons to check a curve" with scenarios {
-  expected = """
-    a.csv: 1 step. M so far: 1 curve, 1 step, average onsets 300.0 °C
-    b.csv: 1 step. M so far: 2 curves, 2 steps, average onsets 300.0 °C
-    c.csv: 1 step. M so far: 3 curves, 3 steps, average onsets 300.0 °C
-    d.csv: 1 step. M so far: 4 curves, 4 steps, average onsets 300.0 °C
-    e.csv: 0 steps. Metal so far: 1 curve, 0 steps
-
-    Steps
-    File   Material   Step  Onset °C  End °C  Mass lost  % lost
-    a.csv  M             1     300.0   310.0      4.000   40.00
-    a.csv  M         total                        4.000   40.00
-    b.csv  M             1     300.0   310.0      4.000   40.00
-    b.csv  M         total                        7.000   70.00
-    c.csv  M             1     300.0   310.0      4.000   40.00
-    c.csv  M         total                        4.200   42.00
-    d.csv  M             1     300.0   310.0      4.000   40.00
-    d.csv  M         total                        4.000   40.00
-    e.csv  Metal     total                        0.000    0.00
-
-    Materials
-    Material  Curves  Steps  Average onsets °C (curves in each)
-    M              4      4  300.0 (4)
-    Metal          1      0
-
-    Summary
-    Material  Group  Curves  Onset °C  Lowest  Highest  % lost  Least   Most
-    M             1       4     300.0   300.0    300.0   40.00  40.00  40.00
-    M         other       4                               8.00   0.00  30.00
-    Metal     other       1                               0.00   0.00   0.00
-
-    To check
-    File   Reason
-    b.csv  loses 30.00% in no step, usually 0.00%
-    e.csv  gains 10.00%
-
-    Rejected: none
-
-    """
-  runs: List<Text> = [
-    run_of("25,10 300,10 310,6 1025,6"),
-    run_of("25,10 300,10 310,6 1025,6 1025,3"),
-    run_of("25,10 300,10 310,6 1025,6 1025,5.8"),
-    run_of("25,10 300,10 310,6 1025,6"),
-    run_of("25,10 300,10 320,9.2 600,9.2 700,10.2 1025,10.2", "Metal"),
-  ]
-  expect_unsmoothed(runs, CommandResult { exit_code: 0, stdout: expected })
 }
 
 test "a negative --match is refused, even as an argument of its own" with scenarios {
