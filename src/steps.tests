@@ -1,91 +1,12 @@
 import random
 import ./curve { Point }
+import ./experiments { Experiment, Reaction, Shape, expect_found, oxalate }
 import ./sample_curves { point_at, through }
 
-const usual = Settings { window: 10.0, min_loss: 1 }
-
-// A symmetric reaction follows a logistic curve. A lopsided one starts slowly and ends quickly, as
-// a first-order decomposition does under steady heating (Horowitz and Metzger, 1963).
-type Shape = symmetric | lopsided
-
-// `peak` is the temperature where the loss is fastest.
-data Reaction { peak: F64, scale: F64, loss: F64, shape: Shape = :symmetric }
-
-fn Reaction.lost_by(self, temperature: F64) -> F64 {
-  along = (temperature - @peak) / @scale
-  @loss * match @shape {
-    :symmetric => 1.0 / (1.0 + (-along).exp())
-    :lopsided => 1.0 - (-along.exp()).exp()
-  }
-}
-
-// Returns the true onset and end, where the tangent at the peak crosses the plateaus.
-fn Reaction.onset_and_end(self) -> (F64, F64) {
-  match @shape {
-    :symmetric => (@peak - 2.0 * @scale, @peak + 2.0 * @scale)
-    :lopsided => (@peak - (F64(1).exp() - 1.0) * @scale, @peak + @scale)
-  }
-}
-
-// A run of 100 mg from 25 to 1,000 °C. `drift` is the mg that it loses steadily over that range,
-// and `noise` is the most that a reading is off by. It gains `buoyancy` mg ever more slowly, about
-// two thirds of it in the first `settling` °C.
-data Experiment {
-  reactions: List<Reaction>,
-  readings: Size = 2000,
-  drift: F64 = 0.0,
-  buoyancy: F64 = 0.0,
-  settling: F64 = 1.0,
-  noise: F64 = 0.0,
-  seed: u64 = 0,
-}
-
-fn Experiment.curve(self) -> Curve {
-  var rng = random.new(@seed)
-  Curve(List.filled_by(@readings, index => {
-    along = F64(index) / F64(@readings - 1)
-    temperature = 25.0 + 975.0 * along
-    lost = @reactions.sum(reaction => reaction.lost_by(temperature))
-    gained = @buoyancy * (1.0 - ((25.0 - temperature) / @settling).exp())
-    mass = 100.0 + gained - lost - @drift * along + @noise * (2.0 * rng.float() - 1.0)
-    point_at(temperature, mass)
-  }))
-}
-
-fn expect_found(
-  experiment: Experiment,
-  degrees_off: F64,
-  mass_off: F64,
-  window: Window = usual.window,
-) {
-  found = find(experiment.curve(), Settings { ..usual, window })
-  expect found.size == experiment.reactions.size
-  for index, reaction in experiment.reactions {
-    step = found[index]
-    (onset, end) = reaction.onset_and_end()
-    expect (F64(step.onset) - onset).abs() <= degrees_off
-    expect (F64(step.end) - end).abs() <= degrees_off
-    expect (F64(step.loss) - reaction.loss).abs() <= mass_off
-  }
-}
+pub const usual = Settings { window: 10.0, min_loss: 1 }
 
 fn losses(corners: [(Temperature, Mass)]) -> List<Amount> {
   find(through(corners), usual).map(step => step.loss)
-}
-
-// Calcium oxalate loses water, then carbon monoxide, and then carbon dioxide.
-const oxalate: List<Reaction> = [
-  Reaction { peak: 170.0, scale: 10.0, loss: 12.3 },
-  Reaction { peak: 480.0, scale: 8.0, loss: 19.2 },
-  Reaction { peak: 740.0, scale: 15.0, loss: 30.1 },
-]
-
-test "calcium oxalate has its three steps, whether readings are dense or sparse" {
-  expect_found(Experiment { reactions: oxalate, readings: each(400, 2000, 20_000) }, 0.5, 0.05)
-}
-
-test "noise and drift move the steps only a little" (seed: u64) {
-  expect_found(Experiment { reactions: oxalate, drift: 2.0, noise: 0.05, seed }, 3.0, 0.75)
 }
 
 // With these seeds, the noise makes the drift look slower than it is.
@@ -289,67 +210,6 @@ test "a steady loss after a late gain isn't taken for the drift of the whole run
   expect losses([(0, 100), (50, 100), (100, 98), (200, 98), (300, 101), (1000, 30)]) == [2]
 }
 
-test "noise and drift alone make no step" (seed: u64, drift: u8) {
-  expect_found(Experiment { reactions: [], drift: F64(drift) / 10.0, noise: 0.15, seed }, 0.0, 0.0)
-}
-
-const decomposition: List<Reaction> = [
-  Reaction { peak: 180.0, scale: 12.0, loss: 12.3, shape: :lopsided },
-  Reaction { peak: 490.0, scale: 15.0, loss: 19.2, shape: :lopsided },
-  Reaction { peak: 780.0, scale: 25.0, loss: 30.1, shape: :lopsided },
-]
-
-test "lopsided steps are measured as well as symmetric ones" {
-  expect_found(
-    Experiment { reactions: decomposition, readings: each(400, 2000, 20_000) },
-    0.5,
-    0.05,
-  )
-}
-
-test "noise and drift move lopsided steps only a little" (seed: u64) {
-  expect_found(Experiment { reactions: decomposition, drift: 2.0, noise: 0.05, seed }, 3.0, 0.75)
-}
-
-test "a window widens a step by up to a quarter of its width each way, and keeps its loss" {
-  window = each(0.0, 10.0, 20.0, 40.0, 80.0, 150.0)
-  reaction = Reaction {
-    peak: 500.0,
-    scale: each(1.0, 5.0, 40.0),
-    loss: 30.0,
-    shape: each(Shape.all),
-  }
-
-  [step] = find(Experiment { reactions: [reaction] }.curve(), Settings { ..usual, window })
-    else panic("one step")
-
-  // The grid's cells are half a degree wide.
-  (onset, end) = reaction.onset_and_end()
-  expect -0.5 <= onset - F64(step.onset) <= window / 4.0 + 0.5
-  expect -0.5 <= F64(step.end) - end <= window / 4.0 + 0.5
-  expect 29.9 < step.loss <= 30
-}
-
-test "a window that's narrower than a step hardly moves it" {
-  expect_found(Experiment { reactions: decomposition }, 1.5, 0.05, window: 20.0)
-}
-
-test "a raised window finds the steps of a very noisy run, and no others" (seed: u64) {
-  expect_found(Experiment { reactions: decomposition, noise: 1.0, seed }, 10.0, 1.5, window: 40.0)
-}
-
-test "a step near either end of the run stays one step, whatever the window" {
-  window = each(10.0, 20.0, 40.0, 80.0, 150.0, 1e9)
-  min_loss = each(Percent(1), 0.01)
-  (peak, scale) =
-    each((45.0, 2.0), (70.0, 0.5), (60.0, 5.0), (950.0, 15.0), (980.0, 5.0), (990.0, 15.0))
-  reaction = Reaction { peak, scale, loss: 30.0, shape: :lopsided }
-  [step] = find(Experiment { reactions: [reaction] }.curve(), Settings { window, min_loss })
-    else panic("one step")
-  expect F64(step.onset) < peak < F64(step.end)
-  expect (F64(step.loss) - reaction.lost_by(1000.0)).abs() < 0.25
-}
-
 type Inside = Int where 2 <= it <= 998
 
 test "one straight drop is one step, wherever it is and whatever the window" (
@@ -371,14 +231,6 @@ test "a loss that's fastest at the start or the end makes no step, whatever the 
   width = each(Temperature(1), 10, 100)
   expect find(through([(0, 10), (width, 5), (1000, 5)]), settings) == []
   expect find(through([(0, 10), (1000 - width, 10), (1000, 5)]), settings) == []
-}
-
-test "two steps that run together are told apart" {
-  reactions: List<Reaction> = [
-    Reaction { peak: 300.0, scale: 10.0, loss: 20.0 },
-    Reaction { peak: 360.0, scale: 10.0, loss: 20.0 },
-  ]
-  expect_found(Experiment { reactions }, 1.0, 0.25)
 }
 
 test "a high minimum doesn't merge or hide steps that lose more than it" {
@@ -567,15 +419,6 @@ test "the losses between flat plateaus are exact in any unit" (
 
   // With a window, the faintest ends of a smoothed step are trimmed off.
   expect find(drops, Settings { ..usual, window: 0.0 }).map(step => step.loss) == [a, b, c]
-}
-
-test "on a clean curve, a small step is found close to the start or to a large step" {
-  reactions: List<Reaction> = [
-    Reaction { peak: 55.0, scale: 14.0, loss: 3.0 },
-    Reaction { peak: 310.0, scale: 8.0, loss: 2.0 },
-    Reaction { peak: 400.0, scale: 12.0, loss: 80.0 },
-  ]
-  expect find(Experiment { reactions, noise: 0.01 }.curve(), usual).size == 3
 }
 
 test "a slow wobble, which doesn't show as scatter, doesn't split a steady loss into steps" {
