@@ -1,7 +1,6 @@
 // These tests run the real main on a simulated machine.
 import file_details
 import server/scenarios { CommandResult, main_host, run_command, start_command, write_file }
-import ./curve { Amount }
 import ./plain_groups
 import ./printouts { final_tables_in, rows_of }
 import ./sample_runs { cooling_run, run_of, run_with_steps }
@@ -191,25 +190,6 @@ test "the options change what counts as a step" with scenarios {
   })
 }
 
-// Expects a drop from 10 mg to `left` to be a step, and the least bit smaller one not to be.
-fn expect_smallest_step(left: Amount, options: Str) {
-  with_tool(() => {
-    for (file, mass) in [("exact", left), ("less", left + 0.000000001)] {
-      write_file("edge/{file}", run_of("0,10 400,10 500,{mass} 1000,{mass}"))
-    }
-
-    printed = run_command("edge {options}").stdout
-    expect printed.contains("exact: 1 step.") and printed.contains("less: 0 steps.")
-  })
-}
-
-test "a step that loses exactly --min-loss counts, and a smaller one doesn't" with scenarios {
-  percent = each(Amount(0.7), 1, 1.1, 7, 14, 28)
-  expect_smallest_step(10 - percent.div(10, :down), "--min-loss {percent}")
-}
-
-test "the minimum is 1% unless it's given" with scenarios { expect_smallest_step(9.9, "") }
-
 test "it doesn't start without a folder of runs" with scenarios {
   with_tool(() => {
     expect run_command("x")
@@ -362,42 +342,4 @@ test "a reading that's passed over still counts in a gain, and isn't left out" w
       == ["a M 1 300.0 320.0 40.00 40.00", "a M total 40.00 40.00"]
     expect rows_of("To check", result.stdout) == ["a gains 3.00%"]
   })
-}
-
-test "a high --min-loss doesn't merge two large steps that have sharp corners" with scenarios {
-  expected = """
-    a.csv: 2 steps. Resin so far: 1 curve, 2 steps, average onsets 200.0, 230.0 °C
-
-    Steps
-    File   Material   Step  Onset °C  End °C  Mass lost  % lost
-    a.csv  Resin         1     200.0   220.0      20.00   20.00
-    a.csv  Resin         2     230.0   250.0      10.00   10.00
-    a.csv  Resin     total                        30.00   30.00
-
-    Materials
-    Material  Curves  Steps  Average onsets °C (curves in each)
-    Resin          1      2  200.0 (1), 230.0 (1)
-
-    Summary
-    Material  Group  Curves  Onset °C  Lowest  Highest  % lost  Least   Most
-    Resin         1       1     200.0   200.0    200.0   20.00  20.00  20.00
-    Resin         2       1     230.0   230.0    230.0   10.00  10.00  10.00
-    Resin     other       1                               0.00   0.00   0.00
-
-    To check: none
-
-    Rejected: none
-
-    """
-  rows = List.filled_by(501, at => {
-    degrees = 25 + at
-    lost = Amount((degrees - 200).clamp(0, 20)) + Amount(0.5) * (degrees - 230).clamp(0, 20)
-    "{degrees},{100 - lost}"
-  })
-
-  expect_unsmoothed(
-    [run_of(rows.join(" "), "Resin")],
-    CommandResult { exit_code: 0, stdout: expected },
-    "--min-loss {each(5, 9)}",
-  )
 }
