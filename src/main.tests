@@ -237,14 +237,6 @@ test "a reader that goes away ends the tool with 141" with scenarios {
   })
 }
 
-// Runs the command with no smoothing, on files that are named a.csv, b.csv and so on.
-fn expect_unsmoothed(runs: [Text], expected: CommandResult, options: Str = "") {
-  with_tool(() => {
-    for index, text in runs { write_file("given/{Char(u8('a' + index))}.csv", text) }
-    expect run_command("given --window 0 --jobs 1 {options}") == expected
-  })
-}
-
 test "a negative --match is refused, even as an argument of its own" with scenarios {
   with_tool(() => {
     result = run_command("--match -1 runs")
@@ -259,87 +251,5 @@ test "--from has to be below --to" with scenarios {
       exit_code: 2,
       stderr: "mass-steps: --from has to be below --to (see --help)\n",
     }
-  })
-}
-
-test "a reading that's a little high makes no step on a plateau after drying" with scenarios {
-  expected = """
-    a.csv: 1 step. Resin so far: 1 curve, 1 step, average onsets 400.0 °C
-    b.csv: 1 step. Resin so far: 2 curves, 2 steps, average onsets 400.0 °C
-
-    Steps
-    File   Material   Step  Onset °C  End °C  Mass lost  % lost
-    a.csv  Resin         1     400.0   420.0      40.00   40.00
-    a.csv  Resin     total                        43.00   43.00
-    b.csv  Resin         1     400.0   420.0      40.00   40.00
-    b.csv  Resin     total                        43.00   43.00
-
-    Materials
-    Material  Curves  Steps  Average onsets °C (curves in each)
-    Resin          2      2  400.0 (2)
-
-    Summary
-    Material  Group  Curves  Onset °C  Lowest  Highest  % lost  Least   Most
-    Resin         1       2     400.0   400.0    400.0   40.00  40.00  40.00
-    Resin     other       2                               3.00   3.00   3.00
-
-    To check: none
-
-    Rejected: none
-
-    """
-  runs: List<Text> = [
-    run_of("25,100 75,97 190,97 200,98.8 210,97 400,97 420,57 525,57", "Resin"),
-    run_of("25,100 75,97 190,97 200,97 210,97 400,97 420,57 525,57", "Resin"),
-  ]
-  expect_unsmoothed(runs, CommandResult { exit_code: 0, stdout: expected })
-}
-
-test "a reading that's a little off makes no step on a sloping plateau" with scenarios {
-  expected = """
-    a.csv: 1 step. Resin so far: 1 curve, 1 step, average onsets 300.0 °C
-    b.csv: 1 step. Resin so far: 2 curves, 2 steps, average onsets 300.0 °C
-    c.csv: 1 step. Resin so far: 3 curves, 3 steps, average onsets 300.0 °C
-
-    Steps
-    File   Material   Step  Onset °C  End °C  Mass lost  % lost
-    a.csv  Resin         1     300.0   320.0      40.00   40.00
-    a.csv  Resin     total                        54.10   54.10
-    b.csv  Resin         1     300.0   320.0      40.00   40.00
-    b.csv  Resin     total                        54.10   54.10
-    c.csv  Resin         1     300.0   320.0      40.00   40.00
-    c.csv  Resin     total                        54.10   54.10
-
-    Materials
-    Material  Curves  Steps  Average onsets °C (curves in each)
-    Resin          3      3  300.0 (3)
-
-    Summary
-    Material  Group  Curves  Onset °C  Lowest  Highest  % lost  Least   Most
-    Resin         1       3     300.0   300.0    300.0   40.00  40.00  40.00
-    Resin     other       3                              14.10  14.10  14.10
-
-    To check: none
-
-    Rejected: none
-
-    """
-  runs: List<Text> = [
-    run_of("25,100 300,100 320,60 690,52.6 700,53.4 710,52.2 1025,45.9", "Resin"),
-    run_of("25,100 300,100 320,60 690,52.6 700,51.4 710,52.2 1025,45.9", "Resin"),
-    run_of("25,100 300,100 320,60 690,52.6 700,52.4 710,52.2 1025,45.9", "Resin"),
-  ]
-  expect_unsmoothed(runs, CommandResult { exit_code: 0, stdout: expected })
-}
-
-test "a reading that's passed over still counts in a gain, and isn't left out" with scenarios {
-  with_tool(() => {
-    rows = "25,100 300,100 320,60 490,60 500,58.5 510,60 690,60 700,61.5 710,60 1025,60"
-    write_file("blips/a", run_of(rows))
-    result = run_command("blips --window 0")
-    expect result.stdout.starts_with("a: 1 step. ")
-    expect rows_of("Steps", result.stdout)
-      == ["a M 1 300.0 320.0 40.00 40.00", "a M total 40.00 40.00"]
-    expect rows_of("To check", result.stdout) == ["a gains 3.00%"]
   })
 }

@@ -21,3 +21,9 @@ pub fn point_at(temperature: F64, mass: F64) -> Point {
     mass: Amount.from_float(mass, :half_even) else panic("it's in range"),
   }
 }
+
+pub fn with_reading(curve: Curve, index: Size, mass: Mass) -> Curve {
+  var points = curve.points
+  points[index].mass = mass
+  Curve(points)
+}
