@@ -1,9 +1,10 @@
-// These tests run the real main on a simulated machine.
+// These tests run the real main on a simulated machine, and are about the command as a whole. The
+// tests of each rule are in that rule's own file, and run the command with the helpers here.
 import file_details
 import server/scenarios { CommandResult, main_host, run_command, start_command, write_file }
 import ./plain_groups
 import ./printouts { final_tables_in, rows_of }
-import ./sample_runs { cooling_run, run_of, run_with_steps }
+import ./sample_runs { cooling_run, run_with_steps }
 
 // Runs a test's commands on a machine that has four cores, and two good runs in the folder `runs`.
 // Once a command has been given `--jobs`, that limit stays on the machine for the test's later
@@ -27,6 +28,8 @@ pub fn run_unsmoothed(runs: [Text], options: Str = "", exit_code: Int = 0) -> Te
   expect result.exit_code == exit_code and result.stderr == ""
   result.stdout
 }
+
+// What's printed.
 
 test "it prints each tally as it changes, and then the tables" with scenarios {
   with_tool(() => {
@@ -68,13 +71,22 @@ test "it prints each tally as it changes, and then the tables" with scenarios {
   })
 }
 
-test "the final tables don't depend on how the runs were shared out" with scenarios {
+test "a file that can't be read is rejected, and the others are still counted" with scenarios {
   with_tool(() => {
-    write_file("runs/c.csv", run_with_steps("Kaolin", [450]))
-    together = simulate(only: [], () => run_command("runs"))
-    alone = run_command("runs --jobs 1")
-    expect together.exit_code == 0 and together.stdout.ends_with("Rejected: none\n")
-    expect final_tables_in(together.stdout) == final_tables_in(alone.stdout)
+    write_file("runs/photo.jpg", [0xff, 0xd8])
+    main_host().edit_disk(disk => disk.denied.push("runs/b.csv"))
+    result = run_command("runs")
+    expect result.exit_code == 1 and result.stdout.contains("Gypsum         1      2")
+    expect result.stdout.contains("b.csv      can't be read: access is denied\n")
+    expect result.stdout.contains("photo.jpg  can't be read: it isn't UTF-8 text\n")
+  })
+}
+
+test "a reader that goes away ends the tool with 141" with scenarios {
+  with_tool(() => {
+    process = start_command("runs")
+    process.close_output()
+    expect process.wait_for_exit(1m) == 141
   })
 }
 
@@ -95,6 +107,17 @@ fn planned_onsets(step_count: StepCount, delay: Delay) -> List<Int> {
 }
 
 fn file_name(index: Int) -> Text { index.zero_pad(2) + [".csv", ".txt", ""][index % 3] }
+
+fn material_row(material: Material, curves: [List<Int>]) -> Text? {
+  if curves.is_empty() { return none }
+  in_tenths = curves.map(onsets => onsets.map(onset => 10 * onset))
+  averages = plain_groups.groups_of(in_tenths, 250).map(group => {
+    tenths = plain_groups.average_of(group)
+    "{tenths / 10}.{tenths % 10} ({group.size})"
+  })
+
+  "{material.label} {curves.size} {curves.sum(onsets => onsets.size)} {averages.join(", ")}".trim()
+}
 
 test "the tables account for every run in any folder" (folder: Folder) with scenarios {
   var step_rows = List<Text>(), rejected_rows = List<Text>(), curves = List<(Material, List<Int>)>()
@@ -136,15 +159,16 @@ test "the tables account for every run in any folder" (folder: Folder) with scen
   })
 }
 
-fn material_row(material: Material, curves: [List<Int>]) -> Text? {
-  if curves.is_empty() { return none }
-  in_tenths = curves.map(onsets => onsets.map(onset => 10 * onset))
-  averages = plain_groups.groups_of(in_tenths, 250).map(group => {
-    tenths = plain_groups.average_of(group)
-    "{tenths / 10}.{tenths % 10} ({group.size})"
-  })
+// Sharing the runs among cores.
 
-  "{material.label} {curves.size} {curves.sum(onsets => onsets.size)} {averages.join(", ")}".trim()
+test "the final tables don't depend on how the runs were shared out" with scenarios {
+  with_tool(() => {
+    write_file("runs/c.csv", run_with_steps("Kaolin", [450]))
+    together = simulate(only: [], () => run_command("runs"))
+    alone = run_command("runs --jobs 1")
+    expect together.exit_code == 0 and together.stdout.ends_with("Rejected: none\n")
+    expect final_tables_in(together.stdout) == final_tables_in(alone.stdout)
+  })
 }
 
 test "it works on as many runs at once as --jobs and the cores allow" with scenarios {
@@ -169,16 +193,7 @@ test "it works on as many runs at once as --jobs and the cores allow" with scena
   })
 }
 
-test "a file that can't be read is rejected, and the others are still counted" with scenarios {
-  with_tool(() => {
-    write_file("runs/photo.jpg", [0xff, 0xd8])
-    main_host().edit_disk(disk => disk.denied.push("runs/b.csv"))
-    result = run_command("runs")
-    expect result.exit_code == 1 and result.stdout.contains("Gypsum         1      2")
-    expect result.stdout.contains("b.csv      can't be read: access is denied\n")
-    expect result.stdout.contains("photo.jpg  can't be read: it isn't UTF-8 text\n")
-  })
-}
+// The command line.
 
 test "the options change what counts as a step" with scenarios {
   with_tool(() => {
@@ -226,14 +241,6 @@ test "it doesn't start with an option that's out of range" with scenarios {
     expect result.exit_code == 2
       and result.stdout == ""
       and result.stderr.contains(option.cut('=').0)
-  })
-}
-
-test "a reader that goes away ends the tool with 141" with scenarios {
-  with_tool(() => {
-    process = start_command("runs")
-    process.close_output()
-    expect process.wait_for_exit(1m) == 141
   })
 }
 
