@@ -105,6 +105,19 @@ test "a reading that's passed over still counts in a gain, and isn't left out" w
   })
 }
 
+test "passing over a blip hides neither a gain nor a fall in temperature" with scenarios {
+  runs: List<Text> = [
+    run_of("25,100 300,100 320,60 490,60 500,58.5 510,60 690,60 700,61.5 710,60 1025,60"),
+    run_of("25,100 300,100 320,60 500,60 499,61 509,60 1025,60"),
+  ]
+
+  printed = run_unsmoothed(runs, exit_code: 1)
+  expect results_in(printed)
+    == ["a.csv: 1 step", "b.csv: rejected: temperature decreases at index 4 (line 7)"]
+  expect rows_of("To check", printed) == ["a.csv gains 3.00%"]
+  expect printed == saved_printout("blips-gain-and-cooling")
+}
+
 // A run of 100 mg from 0 to 1,000 °C, with a reading every `gap` °C or a little less. It may dry by
 // 100 °C, and has a step from 400 to 440 °C. The plateaus beside that lose `slopes` µg per °C. Each
 // reading is off by up to `noise` µg.

@@ -142,3 +142,24 @@ test "a gain is listed if it's over 2.00% once rounded down, even in every curve
     expect rows_of("To check", result.stdout) == ["b gains 2.01%", "c gains 2.01%"]
   })
 }
+
+test "a gain cuts the steps to what fits in the total, and is listed if it's large" with scenarios {
+  runs: List<Text> = [
+    run_of("0,100 200,100 300,80 600,80 700,90 1000,90", "A"),
+    run_of("0,100 200,105 400,105 500,60 1000,60", "B"),
+    run_of("0,100 50,100 100,98 150,98 250,99 500,99 600,30 1000,30", "Coal"),
+  ]
+
+  printed = run_unsmoothed(runs)
+  expect rows_of("Steps", printed) == [
+    "a.csv A 1 200.0 300.0 10.00 10.00",
+    "a.csv A total 10.00 10.00",
+    "b.csv B 1 400.0 500.0 40.00 40.00",
+    "b.csv B total 40.00 40.00",
+    "c.csv Coal 1 50.0 100.0 2.00 2.00",
+    "c.csv Coal 2 500.0 600.0 68.00 68.00",
+    "c.csv Coal total 70.00 70.00",
+  ]
+  expect rows_of("To check", printed) == ["a.csv gains 10.00%", "b.csv gains 5.00%"]
+  expect printed == saved_printout("gains")
+}

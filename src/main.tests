@@ -4,7 +4,7 @@ import file_details
 import server/scenarios { CommandResult, main_host, run_command, start_command, write_file }
 import ./plain_groups
 import ./printouts { final_tables_in, rows_of }
-import ./sample_runs { cooling_run, run_with_steps }
+import ./sample_runs { cooling_run, run_of, run_with_steps }
 
 // Runs a test's commands on a machine that has four cores, and two good runs in the folder `runs`.
 // Once a command has been given `--jobs`, that limit stays on the machine for the test's later
@@ -16,17 +16,23 @@ pub fn with_tool(scene: fn()) {
   scenarios.run(main, autostart: false, settings: ["STET_CORES=4"], files: files, scene)
 }
 
-// Returns what the command prints with no smoothing, for files that are named a.csv, b.csv and so
-// on. It has to end with this exit code, and print no error.
-pub fn run_unsmoothed(runs: [Text], options: Str = "", exit_code: Int = 0) -> Text {
+// Returns what the command prints for a folder of these files, taken one at a time. It has to end
+// with this exit code, and print no error.
+pub fn run_on_files(files: [(Text, Text)], options: Str, exit_code: Int = 0) -> Text {
   var result = CommandResult {}
   with_tool(() => {
-    for index, text in runs { write_file("given/{Char(u8('a' + index))}.csv", text) }
-    result = run_command("given --window 0 --jobs 1 {options}")
+    for (name, text) in files { write_file("given/{name}", text) }
+    result = run_command("given --jobs 1 {options}")
   })
 
   expect result.exit_code == exit_code and result.stderr == ""
   result.stdout
+}
+
+// The same with no smoothing, for files that are named a.csv, b.csv and so on.
+pub fn run_unsmoothed(runs: [Text], options: Str = "", exit_code: Int = 0) -> Text {
+  files = List.filled_by(runs.size, at => ("{Char(u8('a' + at))}.csv", runs[at]))
+  run_on_files(files, "--window 0 {options}", exit_code)
 }
 
 // What's printed.
@@ -210,9 +216,12 @@ test "it doesn't start without a folder of runs" with scenarios {
     expect run_command("x")
       == CommandResult { exit_code: 2, stderr: "mass-steps: \"x\": no such file or folder\n" }
 
+    no_runs = CommandResult { exit_code: 2, stderr: "mass-steps: there are no runs in empty\n" }
     write_file("empty/.keep", "")
-    expect run_command("empty")
-      == CommandResult { exit_code: 2, stderr: "mass-steps: there are no runs in empty\n" }
+    expect run_command("empty") == no_runs
+
+    write_file("empty/old/a.csv", run_of("25,10 525,6"))
+    expect run_command("empty") == no_runs
   })
 }
 

@@ -2,8 +2,8 @@
 import server/scenarios { run_command, write_file }
 import ./curve { Amount, Curve, Mass, Temperature }
 import ./experiments { Experiment, Reaction, expect_found }
-import ./main { run_unsmoothed, with_tool }
-import ./printouts { rows_of, saved_printout }
+import ./main { run_on_files, run_unsmoothed, with_tool }
+import ./printouts { results_in, rows_of, saved_printout }
 import ./sample_curves { point_at }
 import ./sample_runs { run_of }
 import ./steps { Percent, Settings, find, losses, usual }
@@ -28,6 +28,19 @@ test "a step that loses exactly --min-loss counts, and a smaller one doesn't" wi
 }
 
 test "the minimum is 1% unless it's given" with scenarios { expect_smallest_step(9.9, "") }
+
+test "a loss that's just under --min-loss is a loss in no step" with scenarios {
+  files: List<(Text, Text)> = [
+    ("a.csv", run_of("0,10 400,10 500,9.3 1000,9.3")),
+    ("b.csv", run_of("0,10 400,10 500,9.301 1000,9.301")),
+  ]
+
+  printed = run_on_files(files, "--min-loss 7")
+  expect results_in(printed) == ["a.csv: 1 step", "b.csv: 0 steps"]
+  expect rows_of("To check", printed)
+    == ["b.csv no step near 400.0 °C", "b.csv loses 6.99% in no step, usually 0.00%"]
+  expect printed == saved_printout("min-loss-exact")
+}
 
 test "a step of exactly the minimum counts in a run that's weighed in micrograms" {
   corners: List<(Temperature, Mass)> = [

@@ -1,7 +1,7 @@
 // Reading a run. See also spreadsheets.tests, range.tests and bad_ends.tests.
 import server/scenarios
-import ./main { run_unsmoothed }
-import ./printouts { results_in, saved_printout }
+import ./main { run_on_files, run_unsmoothed }
+import ./printouts { results_in, rows_of, saved_printout }
 import ./sample_runs { run_of }
 
 pub fn why_rejected(text: Str, range: Range = Range {}) -> Text {
@@ -31,6 +31,26 @@ test "an export may have other comments and columns, spaces, CR LF and a byte-or
 test "a material's name loses any kind of space around it, and nothing else" {
   run = parse("# material:\u{a0}Co  II\u{3000}\ntemperature,mass\n25,10\n30,9\n")
   expect run.material == "Co  II"
+}
+
+test "runs may have any name and any unit of mass, and Co isn't CO" with scenarios {
+  exported = "\u{feff}# pan: alumina\r\n#Material : Co \r\nTime, Mass ,unit,TEMPERATURE,unit\r\n"
+    + "0,2e-2,g,25,C\r\n27,0.02,g,300.00000000000006,C\r\n29,0.015,g,320,C\r\n50,0.015,g,525,C"
+  files: List<(Text, Text)> = [
+    ("a.csv", exported),
+    ("b.txt", run_of("25,20000 400,20000 420,15000 525,15000", "CO")),
+    (".hidden", "not a run\n"),
+    ("old/c.csv", run_of("25,10 525,5", "Co")),
+  ]
+
+  printed = run_on_files(files, "--window 0")
+  expect rows_of("Steps", printed) == [
+    "a.csv Co 1 300.0 320.0 0.005000 25.00",
+    "a.csv Co total 0.005000 25.00",
+    "b.txt CO 1 400.0 420.0 5000 25.00",
+    "b.txt CO total 5000 25.00",
+  ]
+  expect printed == saved_printout("file-forms")
 }
 
 test "other columns are ignored even if they share a name" {
@@ -108,6 +128,28 @@ test "a cell that isn't a number in range is rejected with its line" {
     == "line 4: the temperature isn't a number from -273.15 to 1e6"
   expect why_rejected(run_of("25,10 30,{cell}"))
     == "line 4: the mass isn't a number from -1e9 to 1e9"
+}
+
+test "each file that's rejected is listed with its own reason" with scenarios {
+  runs: List<Text> = [
+    "# material: M\n" + run_of("25,10 525,6"),
+    "# material: M\ntemperature,weight\n25,10\n525,6\n",
+    "# material: M\ntemperature,mass,Mass\n25,10,10\n525,6,6\n",
+    run_of("-273.16,10 525,6"),
+    run_of("25,0 525,0"),
+    run_of("25,10 300,10,ok 525,6"),
+  ]
+
+  printed = run_unsmoothed(runs, exit_code: 1)
+  expect rows_of("Rejected", printed) == [
+    "a.csv line 2: the material is given twice",
+    "b.csv no column named mass",
+    "c.csv more than one column is named mass",
+    "d.csv line 3: the temperature isn't a number from -273.15 to 1e6",
+    "e.csv the first mass isn't above zero",
+    "f.csv line 4: a row has a different number of cells than the header",
+  ]
+  expect printed == saved_printout("file-faults")
 }
 
 // Falls in temperature, and which fault is reported.
