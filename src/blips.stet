@@ -20,7 +20,7 @@ pub fn pass_over(curve: Curve) -> Curve {
   offsets = List.filled_by(curve.points.size, at => offset(curve.points, at))
   if offsets.all(off => off < min_share * start) { return curve }
 
-  by_chance = min_times_noise * noise.level(curve) * start
+  by_chance = min_times_noise * noise.jog_size(curve) * start
   curve.without(at => {
     offsets[at] >= max(min_share * start, by_chance)
       and is_on_plateau(curve.points, at, offsets[at], by_chance)

@@ -27,30 +27,6 @@ pub fn smooth(curve: Curve, window: Window) -> List<F64> {
   moving_average(moving_average(resample(curve), radius), radius)
 }
 
-// Returns how far a typical reading is from the average of its neighbors, as a fraction of the
-// starting mass. For random noise, that's close to its standard deviation.
-pub fn scatter(curve: Curve) -> F64 {
-  points = curve.points
-  var gaps = List<F64>()
-  for at in 1..points.size - 1 {
-    bend = (points[at + 1].mass - points[at].mass) - (points[at].mass - points[at - 1].mass)
-
-    // A coarse balance repeats most of its readings, and its rounding only shows in the others.
-    if bend == 0 or is_straight(points[at - 1], points[at], points[at + 1]) { continue }
-    gaps.push(F64(bend.abs()) / 2.0 / F64(curve.first().mass))
-  }
-
-  if gaps.is_empty() { 0.0 } else { gaps.sorted_by(gap => gap)[gaps.size / 2] }
-}
-
-// Whether three readings are on one sloping line. The gap that a bad reading leaves in such a line
-// mustn't change the scatter.
-fn is_straight(a: Point, b: Point, c: Point) -> Bool {
-  a.temperature < b.temperature < c.temperature
-    and i128((b.mass - a.mass).units) * (c.temperature - b.temperature).units
-      == i128((c.mass - b.mass).units) * (b.temperature - a.temperature).units
-}
-
 pub fn cell_width(curve: Curve) -> F64 {
   F64(curve.last().temperature - curve.first().temperature) / F64(cell_count)
 }

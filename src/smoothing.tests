@@ -22,13 +22,6 @@ test "noise is averaged away" {
   expect smooth(jagged, 10.0)[20..1980].all(level => (level - 1.0).abs() < 0.01 / 20.0)
 }
 
-test "scatter sees a balance's rounding, and nothing in a straight line" {
-  expect scatter(through([(0, 8), (1, 8), (2, 8), (3, 8), (4, 7), (5, 7), (6, 7), (7, 7)]))
-    == 0.0625
-  expect scatter(through([(0, 8), (1, 7), (2, 6), (3, 5)])) == 0.0
-  expect scatter(through([(0, 8), (1, 7), (3, 5), (4, 4)])) == 0.0
-}
-
 test "smoothing stays between the lowest and highest masses" (measured: Curve, window: Window) {
   fractions = measured.points.map(point => F64(point.mass) / F64(measured.first().mass))
   rounding = 1e-9 * fractions.sum(fraction => fraction.abs())

@@ -17,11 +17,9 @@ pub data Settings { window: Window, min_loss: Percent }
 pub const default_min_loss: Percent = 1
 
 // Mass that's back this many °C after a drop's steepest point, plus the window, was never lost.
-// It's enough for one bad reading in a run that has one every 10 °C.
+// Spikes and blips are gone before the search, so this is for the dips that are neither: those that
+// last for several readings, have no close neighbors, or are beside a step.
 const rebound_degrees = 20.0
-
-// The largest wiggle that's ignored in a curve with no scatter, as a fraction of the starting mass.
-const max_wobble = 0.0005
 
 // A smoothed mass is good to this many digits of the starting mass.
 const level_digits = 11
@@ -50,17 +48,20 @@ pub fn find(curve: Curve, settings: Settings) -> List<Step> {
     step.loss.units * Percent(100).units >= settings.min_loss.units * curve.points[0].mass.units
   }
 
-  // A higher minimum allows for more noise, which would only blur a clean curve. And the steps that
-  // it drops mustn't leave their mass to later ones.
   steady = blips.pass_over(curve)
-  var sought = settings
-  if settings.min_loss > default_min_loss
-      and noise.is_clean(steady, fraction_of(settings.min_loss)) {
-    sought.min_loss = default_min_loss
-  }
-
-  search(steady, sought)
+  search(steady, settings.window, minimum_to_search(steady, settings.min_loss))
     .filter(step => is_at_least(step.loss, settings.min_loss, curve.first().mass))
+}
+
+// Returns the smallest loss to search a curve for. A higher minimum allows for more noise, which
+// would only blur a clean curve, and gives the mass of the steps that it drops to later ones. So a
+// clean, dense curve is searched as it is by default, and its smaller steps are dropped afterward.
+fn minimum_to_search(curve: Curve, min_loss: Percent) -> Percent {
+  if min_loss > default_min_loss and noise.is_clean(curve, fraction_of(min_loss)) {
+    default_min_loss
+  } else {
+    min_loss
+  }
 }
 
 // On a clean, dense curve, raising the minimum above the default only drops the smaller steps.
@@ -73,20 +74,20 @@ pub proof fn raising_only_drops(curve: Curve, window: Window, min_loss: Percent)
     })
 }
 
-fn search(curve: Curve, settings: Settings) -> List<Step> {
+fn search(curve: Curve, window: Window, min_loss: Percent) -> List<Step> {
   claim result.sum(step => step.loss) <= curve.total_loss()
   claim every step in result {
     curve.first().temperature <= step.onset <= step.end <= curve.last().temperature
-      and is_at_least(step.loss, settings.min_loss, curve.first().mass)
+      and is_at_least(step.loss, min_loss, curve.first().mass)
   }
 
   claim every j in 0..result.size {
     every i in 0..j { result[i].end <= result[j].onset }
   }
 
-  levels = smoothing.smooth(curve, settings.window)
+  levels = smoothing.smooth(curve, window)
   min_span = cells_in(curve, plateaus.min_span_degrees)
-  found = peaks.find(levels, noise_allowance(curve, fraction_of(settings.min_loss)), min_span)
+  found = peaks.find(levels, noise.allowance(curve, fraction_of(min_loss)), min_span)
 
   // If a curve also gains mass, its drops add up to more than its total loss. So a step only counts
   // mass that's still gone at the end of the run, and that no earlier step has counted.
@@ -99,9 +100,9 @@ fn search(curve: Curve, settings: Settings) -> List<Step> {
     }
 
     before = mass_between(curve, levels[peak.from], final_mass, uncounted_from)
-    settled = level_after_rebound(curve, levels, peak, settings.window)
+    settled = level_after_rebound(curve, levels, peak, window)
     after = mass_between(curve, settled, final_mass, before)
-    if not is_at_least(before - after, settings.min_loss, curve.first().mass) { continue }
+    if not is_at_least(before - after, min_loss, curve.first().mass) { continue }
 
     (onset, end) = extrapolate(curve, levels, peak)
     steps.push(Step { onset, end, loss: before - after })
@@ -111,8 +112,9 @@ fn search(curve: Curve, settings: Settings) -> List<Step> {
   steps
 }
 
-// Returns the level where a peak ends, or the highest that it comes straight back to. A bad reading
-// or a knock would otherwise count as a step, and use up the mass that the real ones go on to lose.
+// Returns the level where a peak ends, or the highest that it comes straight back to. A dip, as
+// from a knock, would otherwise count as a step, and use up the mass that the real ones go on to
+// lose.
 fn level_after_rebound(curve: Curve, levels: [F64], peak: Peak, window: Window) -> F64 {
   reach = cells_in(curve, window + rebound_degrees)
   var highest = levels[peak.to]
@@ -129,14 +131,6 @@ fn fraction_of(share: Percent) -> F64 { F64(share) / 100.0 }
 
 fn is_at_least(loss: Amount, share: Percent, whole: Mass) -> Bool {
   i128(loss.units) * Percent(100).units >= i128(share.units) * whole.units
-}
-
-// Returns how large a wiggle to ignore. Too much would hide a small step beside a large one, so it
-// follows the curve's own scatter. The lower limit is for noise that scatter misses, such as a
-// slow wobble. It stops rising at `max_wobble`, or a high minimum would blur a clean curve's large
-// steps. The upper one is for sparse curves and sharp corners, whose real bends look like scatter.
-fn noise_allowance(curve: Curve, min_fraction: F64) -> F64 {
-  (5.0 * smoothing.scatter(curve)).clamp(min(min_fraction / 20.0, max_wobble), min_fraction / 4.0)
 }
 
 // Returns the mass at a level, or the nearer of `low` and `high` if it's outside them.
