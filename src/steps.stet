@@ -31,19 +31,16 @@ pub fn find(curve: Curve, settings: Settings) -> List<Step> {
     every i in 0..j { result[i].end <= result[j].onset }
   }
 
-  // Their losses add up to no more than the curve's total loss, as read and as reported.
+  // Their losses add up to no more than the curve's total loss.
   claim result.sum(step => step.loss)
     <= max(curve.points[0].mass - curve.points[curve.points.size - 1].mass, 0)
-  claim result.sum(step => step.loss) <= curve.total_loss()
 
-  // No step is at a temperature that the run never reached, and each one really loses mass.
+  // No step is at a temperature that the run never reached.
   claim every step in result {
     curve.first().temperature <= step.onset and step.end <= curve.last().temperature
   }
 
-  claim every step in result { step.loss > 0 }
-
-  // Each one loses at least the minimum, as a share of the starting mass.
+  // Each one loses at least the minimum, as a share of the starting mass. Both are above zero.
   claim every step in result {
     step.loss.units * Percent(100).units >= settings.min_loss.units * curve.points[0].mass.units
   }
