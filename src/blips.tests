@@ -5,6 +5,7 @@ import ./main { run_unsmoothed, with_tool }
 import ./printouts { results_in, rows_of, saved_printout }
 import ./sample_curves { evenly_spaced, point_at, through, with_reading }
 import ./sample_runs { run_of }
+import ./spikes
 import ./steps { Settings, find, usual }
 
 // Which readings are blips.
@@ -169,7 +170,7 @@ fn expect_passed_over(plateaus: Plateaus, place: u16, error: SlightError, window
   at = on_plateau[Int(place) % on_plateau.size]
   faulty = with_reading(Curve(points), at, points[at].mass + Amount(0.01) * error)
   settings = Settings { ..usual, window: F64(window) }
-  found = find(faulty.without_spikes(), settings)
+  found = find(spikes.leave_out(faulty), settings)
   expected = find(Curve(points[..at] + points[at + 1..]), settings)
 
   expect found.size == expected.size

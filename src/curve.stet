@@ -59,10 +59,6 @@ pub spec fn never_cools(points: [Point]) -> Bool {
   every i in 1..points.size { points[i - 1].temperature <= points[i].temperature }
 }
 
-spec fn never_gains(points: [Point]) -> Bool {
-  every i in 1..points.size { points[i].mass <= points[i - 1].mass }
-}
-
 spec fn heats(points: [Point]) -> Bool {
   points.size >= 2 and points[0].temperature < points[points.size - 1].temperature
 }
@@ -156,57 +152,6 @@ pub fn Curve.largest_gain(self) -> Amount {
   }
 
   largest
-}
-
-// A reading may differ from a close neighbor by this share of the starting mass.
-const max_jump_percent = 2
-
-// Whether the reading `high` is far heavier than `low`, and close beside it.
-fn Curve.jumps_above(self, high: Point, low: Point) -> Bool {
-  claim result
-    == ((high.temperature - low.temperature).abs() <= 10
-      and (high.mass.units - low.mass.units) * 50 > @points[0].mass.units)
-
-  high.is_close_to(low)
-    and i128((high.mass - low.mass).units) * 100 > i128(@first().mass.units) * max_jump_percent
-}
-
-// These two judge a reading by its neighbors in `readings`, which may go beyond the curve's range.
-pub fn Curve.is_high_spike(self, readings: [Point], at: Size) -> Bool {
-  0 < at < readings.size - 1
-    and @jumps_above(readings[at], readings[at - 1])
-    and @jumps_above(readings[at], readings[at + 1])
-}
-
-pub fn Curve.is_low_spike(self, readings: [Point], at: Size) -> Bool {
-  0 < at < readings.size - 1
-    and @jumps_above(readings[at - 1], readings[at])
-    and @jumps_above(readings[at + 1], readings[at])
-}
-
-fn Curve.is_spike(self, at: Size) -> Bool {
-  @is_high_spike(@points, at) or @is_low_spike(@points, at)
-}
-
-// Either of these would shrink the total loss, and with it the steps.
-pub fn Curve.starts_too_light(self) -> Bool { @jumps_above(@points[1], @first()) }
-
-pub fn Curve.ends_too_heavy(self) -> Bool { @jumps_above(@last(), @points[@points.size - 2]) }
-
-// This takes a Curve and not just points, so a spike's temperature has already been checked. Each
-// reading is judged by its neighbors in the whole curve, even those that are spikes themselves.
-pub fn Curve.without_spikes(self) -> Curve {
-  claim result.points
-    == range_list(0, @points.size).filter(at => not @is_spike(at)).map(at => @points[at])
-
-  // The starting mass and the total loss stay as they were read.
-  claim result.first() == @first() and result.last() == @last()
-  claim result.total_loss() == @total_loss()
-
-  // However suddenly a sample loses mass, no reading is left out unless the mass also rises.
-  claim if never_gains(@points) { result.points == @points }
-
-  @without(at => @is_spike(at))
 }
 
 // Leaves out the readings whose indexes are bad, but never the first or the last.

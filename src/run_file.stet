@@ -6,6 +6,7 @@
 import csv
 import unicode
 import ./curve { Amount, Curve, Degrees, Mass, Point, Range, Temperature }
+import ./spikes { is_too_heavy, is_too_light }
 
 // `curve` has the run's readings in the range, apart from the `left_out` that were spikes.
 pub data Run { material: Text, curve: Curve, left_out: Size }
@@ -56,7 +57,7 @@ pub fn parse(text: Str, range: Range = Range {}) -> Run {
   material = find_material(comments)
   rows = read_table(table_text, comments.size)
   measured = check_rows(rows, range)
-  kept = measured.without_spikes()
+  kept = spikes.leave_out(measured)
   check_ends(rows, range, kept)
   Run { material, curve: kept, left_out: measured.points.size - kept.points.size }
 }
@@ -149,12 +150,32 @@ type Rows { points: List<Point> = [], lines: List<Int> = [], problem: Problem? =
 
 // The first and last readings in the range give the starting mass and the total loss, so a bad one
 // can't just be left out. `kept` is the range's curve without its spikes.
+//
+// An end that would shrink the total is judged by the next reading inward that was kept. One that
+// would add to it could be a real loss, so it's only bad if it's a spike in the file.
 fn check_ends(rows: Rows, range: Range, kept: Curve) {
-  (first, last) = range.ends_in(rows.points)
-  if kept.starts_too_light() { fail Problem.first_too_light(rows.lines[first]) }
-  if kept.is_high_spike(rows.points, first) { fail Problem.first_too_heavy(rows.lines[first]) }
-  if kept.ends_too_heavy() { fail Problem.last_too_heavy(rows.lines[last]) }
-  if kept.is_low_spike(rows.points, last) { fail Problem.last_too_light(rows.lines[last]) }
+  (first_row, last_row) = range.ends_in(rows.points)
+  (first, last, start) = (kept.first(), kept.last(), kept.first().mass)
+  if is_too_light(first, [kept.points[1]], start) {
+    fail Problem.first_too_light(rows.lines[first_row])
+  }
+
+  if is_too_heavy(first, rows.both_neighbors(first_row), start) {
+    fail Problem.first_too_heavy(rows.lines[first_row])
+  }
+
+  if is_too_heavy(last, [kept.points[kept.points.size - 2]], start) {
+    fail Problem.last_too_heavy(rows.lines[last_row])
+  }
+
+  if is_too_light(last, rows.both_neighbors(last_row), start) {
+    fail Problem.last_too_light(rows.lines[last_row])
+  }
+}
+
+// The list is empty for the file's own first and last readings, so they're never spikes.
+fn Rows.both_neighbors(self, at: Size) -> List<Point> {
+  if 0 < at < @points.size - 1 { [@points[at - 1], @points[at + 1]] } else { [] }
 }
 
 // A fall in temperature comes before the table's problem in the file, so it's reported first.

@@ -93,10 +93,11 @@ test "any curve that's written out reads back the same" (written: Curve) {
   rows = written.points.map(point => "{point.temperature},{point.mass}").join("\n")
   expect read_table("temperature,mass\n{rows}\n", 0).points == written.points
 
-  kept = written.without_spikes()
-  if kept.starts_too_light() {
+  kept = spikes.leave_out(written)
+  start = kept.first().mass
+  if is_too_light(kept.first(), [kept.points[1]], start) {
     expect parse(run_of(rows)) fails :first_too_light(3)
-  } else if kept.ends_too_heavy() {
+  } else if is_too_heavy(kept.last(), [kept.points[kept.points.size - 2]], start) {
     expect parse(run_of(rows)) fails :last_too_heavy(_)
   } else {
     expect parse(run_of(rows)).curve == kept

@@ -1,7 +1,7 @@
 // Which readings are spikes, and what leaving them out does to a run. A spike on an end of the
 // range is in bad_ends.tests.
 import server/scenarios { run_command, write_file }
-import ./curve { Amount, Mass }
+import ./curve { Amount }
 import ./main { run_unsmoothed, with_tool }
 import ./printouts { final_tables_in, results_in, rows_of, saved_printout }
 import ./sample_curves { evenly_spaced }
@@ -9,7 +9,7 @@ import ./sample_runs { run_of }
 
 // Returns the masses that are kept, of readings that are 5 °C apart.
 fn kept(masses: [Mass]) -> List<Mass> {
-  evenly_spaced(masses, 5).without_spikes().points.map(point => point.mass)
+  leave_out(evenly_spaced(masses, 5)).points.map(point => point.mass)
 }
 
 test "a spike is judged by the starting mass, however little of that remains" {
