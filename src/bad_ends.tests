@@ -1,9 +1,9 @@
 // A bad first or last reading would change the starting mass or the total, so it rejects its run.
 import server/scenarios
-import ./curve { Amount, Range }
+import ./curve { Amount }
 import ./main { run_unsmoothed }
 import ./printouts { results_in, saved_printout }
-import ./range { middle }
+import ./range { Range, middle }
 import ./run_file { parse, why_rejected }
 import ./sample_runs { run_of }
 

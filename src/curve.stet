@@ -26,29 +26,8 @@ pub fn Point.distance_from_line(self, from: Point, to: Point) -> F64 {
   (F64(@mass - from.mass) - along * F64(to.mass - from.mass)).abs()
 }
 
-// The temperatures to measure, with both ends. By default, that's all that there can be.
-pub data Range { from: Temperature? = none, to: Temperature = 1_000_000 }
-
-fn Range.has(self, point: Point) -> Bool {
-  (@from else point.temperature) <= point.temperature <= @to
-}
-
-// Returns the index of the last reading at `from`, if there's one. The range starts there, so that
-// what a sample lost during a hold isn't in its starting mass.
-fn Range.end_of_hold(self, points: [Point]) -> Size? {
-  from = try @from
-  points.find_last_where(point => point.temperature == from)
-}
-
-// Returns the indexes of the first and last readings in the range, of points that made a curve.
-pub fn Range.ends_in(self, points: [Point]) -> (Size, Size) {
-  first = @end_of_hold(points) else points.find_where(point => @has(point))
-  last = points.find_last_where(point => @has(point))
-  (first else panic("they made a curve"), last else panic("they made a curve"))
-}
-
 // Why some points aren't a curve. `cools` has the index of a point that's colder than the last.
-pub type Fault = cools(Size) | never_heats | too_few_in_range | no_starting_mass
+pub type Fault = cools(Size) | never_heats | no_starting_mass
 
 pub type Curve { pub readonly points: List<Point> }
   claim never_cools(@points)
@@ -59,14 +38,8 @@ pub spec fn never_cools(points: [Point]) -> Bool {
   every i in 1..points.size { points[i - 1].temperature <= points[i].temperature }
 }
 
-spec fn heats(points: [Point]) -> Bool {
+pub spec fn heats(points: [Point]) -> Bool {
   points.size >= 2 and points[0].temperature < points[points.size - 1].temperature
-}
-
-pub spec fn within(points: [Point], range: Range) -> [Point] {
-  from = range.from else return points.filter(point => point.temperature <= range.to)
-  start = points.find_last_where(point => point.temperature == from) else 0
-  points[start..].filter(point => from <= point.temperature <= range.to)
 }
 
 pub spec fn first_cools_at(points: [Point], index: Int) -> Bool {
@@ -75,50 +48,27 @@ pub spec fn first_cools_at(points: [Point], index: Int) -> Bool {
     and never_cools(points[..index])
 }
 
-// Returns the curve of just the points that are in the range.
-pub fn Curve.new(points: [Point], range: Range = Range {}) -> Curve {
-  spec wanted = within(points, range)
-
-  // Points that ever cool are rejected for that, in the range or not, with the index of the first
-  // fault.
+pub fn Curve.new(points: [Point]) -> Curve {
   claim if not never_cools(points) { fails Fault.cools(index) and first_cools_at(points, index) }
 
-  // Good points are never rejected, and none in the range is dropped or changed.
-  claim succeeds == (never_cools(points) and heats(wanted) and wanted[0].mass > 0)
-  claim if succeeds { result.points == wanted }
-  claim if never_cools(points) and heats(points) and not heats(wanted) {
-    fails Fault.too_few_in_range
-  }
+  // Good points are never rejected, and none is dropped or changed.
+  claim succeeds == (never_cools(points) and heats(points) and points[0].mass > 0)
+  claim if succeeds { result.points == points }
 
-  // Nothing that's lost during a hold at `from` is measured.
-  claim if succeeds and range.from is some(from) { result.points[1].temperature > from }
+  check_heating(points)
+  if points[0].mass <= 0 { fail Fault.no_starting_mass }
+  Curve { points }
+}
 
-  // The default range leaves out nothing.
-  claim if range == Range {} {
-    succeeds == (never_cools(points) and heats(points) and points[0].mass > 0)
-  }
-
-  claim if succeeds and range == Range {} { result.points == points }
-
+// Fails unless the temperature never falls, and ends above where it began.
+pub fn check_heating(points: [Point]) {
   for index in 1..points.size {
     if points[index].temperature < points[index - 1].temperature { fail Fault.cools(index) }
   }
 
-  if not ends_hotter(points) {
-    prove every point in points { point.temperature == points[0].temperature }
-    prove every point in wanted { point.temperature == points[0].temperature }
+  if points.size < 2 or points[0].temperature >= points[points.size - 1].temperature {
     fail Fault.never_heats
   }
-
-  start = range.end_of_hold(points) else 0
-  inside = points[start..].filter(point => range.has(point))
-  if not ends_hotter(inside) { fail Fault.too_few_in_range }
-  if inside[0].mass <= 0 { fail Fault.no_starting_mass }
-  Curve { points: inside }
-}
-
-fn ends_hotter(points: [Point]) -> Bool {
-  points.size >= 2 and points[0].temperature < points[points.size - 1].temperature
 }
 
 pub fn Curve.first(self) -> Point { @points[0] }

@@ -4,8 +4,9 @@
 import cli
 import cores
 import io
-import ./curve { Degrees, Range, Temperature }
+import ./curve { Degrees, Temperature }
 import ./groups { MaxGap }
+import ./range { Range }
 import ./report
 import ./smoothing { Window }
 import ./steps { Percent, Settings }

@@ -1,6 +1,6 @@
 // What --from and --to do. A bad reading on an end of the range is in bad_ends.tests.
 import server/scenarios { CommandResult, run_command, write_file }
-import ./curve { Amount, Curve, Range }
+import ./curve { Amount }
 import ./main { run_unsmoothed, with_tool }
 import ./printouts { results_in, rows_of, saved_printout }
 import ./run_file { parse }
@@ -13,8 +13,9 @@ pub const middle = Range { from: 100, to: 200 }
 
 test "a range keeps the last reading at its start, all those at its end, and none beyond them" {
   points = readings_at([19.999999999, 20, 20, 25, 30, 30, 30.000000001])
-  expect Curve(points, Range { from: 20, to: 30 }).points == readings_at([20, 25, 30, 30])
-  expect Curve(readings_at([-273.15, 0, 1_000_000])).points.size == 3
+  cut = Range { from: 20, to: 30 }.cut(points)
+  expect cut.curve.points == readings_at([20, 25, 30, 30]) and cut.first == 2 and cut.last == 5
+  expect Range {}.cut(readings_at([-273.15, 0, 1_000_000])).curve.points.size == 3
 }
 
 test "an end that's written as it is in the file takes in that reading" with scenarios {
@@ -99,8 +100,8 @@ test "a run spans a group only if its readings in the range do" with scenarios {
 
 test "a hold at absolute zero counts whole, unless the range is told to start there" {
   points = readings_at([-273.15, -273.15, 0])
-  expect Curve(points).points == points
-  expect Curve(points, Range { from: -273.15 }).points == points[1..]
+  expect Range {}.cut(points).curve.points == points
+  expect Range { from: -273.15 }.cut(points).curve.points == points[1..]
 }
 
 test "a range takes in a reading at --from, and a whole hold at --to" with scenarios {
@@ -164,10 +165,10 @@ test "however a run dries during a hold at --from, its losses are on the dry bas
 
 test "a range needs two different temperatures, of a run that heats" {
   range = Range { from: 20, to: 30 }
-  expect Curve(readings_at([10, 40]), range) fails :too_few_in_range
-  expect Curve(readings_at([10, 20, 40]), range) fails :too_few_in_range
-  expect Curve(readings_at([10, 25, 25, 40]), range) fails :too_few_in_range
-  expect Curve(readings_at([10, 10]), range) fails :never_heats
+  expect range.cut(readings_at([10, 40])) fails TooFewReadings {}
+  expect range.cut(readings_at([10, 20, 40])) fails TooFewReadings {}
+  expect range.cut(readings_at([10, 25, 25, 40])) fails TooFewReadings {}
+  expect range.cut(readings_at([10, 10])) fails Fault.never_heats
 }
 
 test "either end of the range works alone, even where it leaves nothing" with scenarios {

@@ -5,7 +5,8 @@
 //     25.0,10.02
 import csv
 import unicode
-import ./curve { Amount, Curve, Degrees, Mass, Point, Range, Temperature }
+import ./curve { Amount, Curve, Degrees, Fault, Mass, Point, Temperature }
+import ./range { Cut, Range, TooFewReadings, within }
 import ./spikes { is_too_heavy, is_too_light }
 
 // `curve` has the run's readings in the range, apart from the `left_out` that were spikes.
@@ -49,6 +50,17 @@ pub fn Problem.message(self) -> Text {
   }
 }
 
+// A run goes through these in order, and the first problem that's found is its reason:
+//
+// 1. Its material is read, and its rows as far as the first bad one.
+// 2. Those rows are checked, in the range or not, for a fall in temperature. Then a bad row is
+//    reported, and then a run that never heats.
+// 3. It's cut to the range, which has to heat up and start with some mass.
+// 4. Its spikes are left out. They're found within the range, and never change its two ends.
+// 5. Its ends are checked, now that no spike is beside them.
+//
+// That gives the curve whose total and gain are reported. Its blips are passed over last, by
+// `steps.find`, and only for finding steps.
 pub fn parse(text: Str, range: Range = Range {}) -> Run {
   claim if succeeds and range.from is some(from) { from <= result.curve.first().temperature }
   claim if succeeds { result.curve.last().temperature <= range.to }
@@ -56,10 +68,10 @@ pub fn parse(text: Str, range: Range = Range {}) -> Run {
   (comments, table_text) = split_comments(text.trim_prefix("\u{feff}"))
   material = find_material(comments)
   rows = read_table(table_text, comments.size)
-  measured = check_rows(rows, range)
-  kept = spikes.leave_out(measured)
-  check_ends(rows, range, kept)
-  Run { material, curve: kept, left_out: measured.points.size - kept.points.size }
+  cut = check_and_cut(rows, range)
+  kept = spikes.leave_out(cut.curve)
+  check_ends(rows, cut, kept)
+  Run { material, curve: kept, left_out: cut.curve.points.size - kept.points.size }
 }
 
 // Returns the comments and blank lines at the top of the text, one for each line, and all that
@@ -148,38 +160,8 @@ fn trim_name(value: Str) -> Str {
 // they're those above it.
 type Rows { points: List<Point> = [], lines: List<Int> = [], problem: Problem? = none }
 
-// The first and last readings in the range give the starting mass and the total loss, so a bad one
-// can't just be left out. `kept` is the range's curve without its spikes.
-//
-// An end that would shrink the total is judged by the next reading inward that was kept. One that
-// would add to it could be a real loss, so it's only bad if it's a spike in the file.
-fn check_ends(rows: Rows, range: Range, kept: Curve) {
-  (first_row, last_row) = range.ends_in(rows.points)
-  (first, last, start) = (kept.first(), kept.last(), kept.first().mass)
-  if is_too_light(first, [kept.points[1]], start) {
-    fail Problem.first_too_light(rows.lines[first_row])
-  }
-
-  if is_too_heavy(first, rows.both_neighbors(first_row), start) {
-    fail Problem.first_too_heavy(rows.lines[first_row])
-  }
-
-  if is_too_heavy(last, [kept.points[kept.points.size - 2]], start) {
-    fail Problem.last_too_heavy(rows.lines[last_row])
-  }
-
-  if is_too_light(last, rows.both_neighbors(last_row), start) {
-    fail Problem.last_too_light(rows.lines[last_row])
-  }
-}
-
-// The list is empty for the file's own first and last readings, so they're never spikes.
-fn Rows.both_neighbors(self, at: Size) -> List<Point> {
-  if 0 < at < @points.size - 1 { [@points[at - 1], @points[at + 1]] } else { [] }
-}
-
 // A fall in temperature comes before the table's problem in the file, so it's reported first.
-fn check_rows(rows: Rows, range: Range) -> Curve {
+fn check_and_cut(rows: Rows, range: Range) -> Cut {
   claim if not curve.never_cools(rows.points) {
     fails Problem.cools(index, line)
       and curve.first_cools_at(rows.points, index)
@@ -188,20 +170,49 @@ fn check_rows(rows: Rows, range: Range) -> Curve {
 
   // The rows above a bad one are never taken for the whole run.
   claim if succeeds {
-    rows.problem is none and result.points == curve.within(rows.points, range)
+    rows.problem is none and result.curve.points == within(rows.points, range)
   }
 
-  measured = Curve(rows.points, range) catch fault {
-    fail match fault {
-      :cools(index) => Problem.cools(index, rows.lines[index])
-      :never_heats => rows.problem else Problem.never_heats
-      :too_few_in_range => rows.problem else Problem.too_few_in_range
-      :no_starting_mass => rows.problem else Problem.no_starting_mass
+  cut = range.cut(rows.points) catch e {
+    fail match e {
+      Fault(:cools(index)) => Problem.cools(index, rows.lines[index])
+      Fault(:never_heats) => rows.problem else Problem.never_heats
+      TooFewReadings(_) => rows.problem else Problem.too_few_in_range
+      Fault(:no_starting_mass) => rows.problem else Problem.no_starting_mass
     }
   }
 
   if rows.problem is some(problem) { fail problem }
-  measured
+  cut
+}
+
+// The first and last readings in the range give the starting mass and the total loss, so a bad one
+// can't just be left out. `kept` is the cut curve without its spikes.
+//
+// An end that would shrink the total is judged by the next reading inward that was kept. One that
+// would add to it could be a real loss, so it's only bad if it's a spike in the file.
+fn check_ends(rows: Rows, cut: Cut, kept: Curve) {
+  (first, last, start) = (kept.first(), kept.last(), kept.first().mass)
+  if is_too_light(first, [kept.points[1]], start) {
+    fail Problem.first_too_light(rows.lines[cut.first])
+  }
+
+  if is_too_heavy(first, rows.both_neighbors(cut.first), start) {
+    fail Problem.first_too_heavy(rows.lines[cut.first])
+  }
+
+  if is_too_heavy(last, [kept.points[kept.points.size - 2]], start) {
+    fail Problem.last_too_heavy(rows.lines[cut.last])
+  }
+
+  if is_too_light(last, rows.both_neighbors(cut.last), start) {
+    fail Problem.last_too_light(rows.lines[cut.last])
+  }
+}
+
+// The list is empty for the file's own first and last readings, so they're never spikes.
+fn Rows.both_neighbors(self, at: Size) -> List<Point> {
+  if 0 < at < @points.size - 1 { [@points[at - 1], @points[at + 1]] } else { [] }
 }
 
 fn read_table(table_text: Str, lines_above: Size) -> Rows {

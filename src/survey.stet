@@ -1,8 +1,8 @@
 // Shares a folder's runs among tasks, which add each curve to its material's tally as they finish.
 import cores
 import io
-import ./curve { Range }
 import ./groups { MaxGap }
+import ./range { Range }
 import ./report { Measured, Outcome }
 import ./run_file
 import ./steps { Settings, Step }
