@@ -5,22 +5,9 @@ import ./checks { Reason }
 import ./clusters
 import ./curve { Amount, Mass, Temperature }
 import ./groups { MaxGap }
-import ./steps { Step }
+import ./outcome { Measured, Outcome }
 import ./summary { Losses, PrintedCurve, Share, Summary }
 import ./tally { Grouped, Tallies }
-
-pub data Measured {
-  material: Text,
-  coolest: Temperature,
-  hottest: Temperature,
-  starting_mass: Mass,
-  total_loss: Amount,
-  largest_gain: Amount,
-  steps: List<Step>,
-  left_out: Size = 0,
-} where starting_mass > 0 and total_loss >= 0 and largest_gain >= 0
-
-pub type Outcome = measured(Measured) | rejected(reason: Text)
 
 // Returns the line for a curve that has just been added to `tally`.
 pub fn counted_line(file: Str, measured: Measured, tally: Grouped) -> Text {
@@ -47,25 +34,35 @@ fn tenths(temperature: Temperature) -> Text { clusters.rounded(temperature).text
 // Returns the tables that end a run. `tallies` has to count just the curves that were measured.
 pub fn final_tables(outcomes: [(Text, Outcome)], tallies: Tallies, max_gap: MaxGap) -> Text {
   materials = tallies.sorted().map(((material, tally)) => (material, tally.grouped(max_gap)))
-  summaries = summarize(outcomes, materials)
+  curves = counted_curves(outcomes)
+  summaries = summarize(curves, materials)
   [
     steps_table(outcomes),
     materials_table(materials),
     summary_table(summaries),
-    to_check_table(outcomes, summaries),
+    to_check_table(curves, summaries),
     rejected_table(outcomes),
   ].join("\n")
 }
 
-// Returns each material's summary, in the order of `materials`.
-fn summarize(outcomes: [(Text, Outcome)], materials: [(Text, Grouped)]) -> Map<Text, Summary> {
-  var curves = Map<Text, List<PrintedCurve>>()
-  for (_, outcome) in outcomes {
+data Counted { file: Str, material: Str, curve: PrintedCurve }
+
+// Returns the curves that were measured, in the order of their files.
+fn counted_curves(outcomes: [(Text, Outcome)]) -> List<Counted> {
+  var curves = List<Counted>()
+  for (file, outcome) in outcomes {
     :measured(measured) = outcome else continue
-    curves.get_or_insert(measured.material, []).push(PrintedCurve.of(measured))
+    curves.push(Counted { file, material: measured.material, curve: PrintedCurve.of(measured) })
   }
 
-  Map.of(materials, ((material, tally)) => (material, Summary.of(curves[material], tally.groups)))
+  curves
+}
+
+// Returns each material's summary, in the order of `materials`.
+fn summarize(curves: [Counted], materials: [(Text, Grouped)]) -> Map<Text, Summary> {
+  var own = Map<Text, List<PrintedCurve>>()
+  for each in curves { own.get_or_insert(each.material, []).push(each.curve) }
+  Map.of(materials, ((material, tally)) => (material, Summary.of(own[material], tally.groups)))
 }
 
 // The tables don't depend on the order that the curves were added in.
@@ -148,12 +145,11 @@ fn spread_cells(losses: Losses) -> List<Text> {
   [percent(losses.average), percent(losses.least), percent(losses.most)]
 }
 
-fn to_check_table(outcomes: [(Text, Outcome)], summaries: Map<Text, Summary>) -> Text {
+fn to_check_table(curves: [Counted], summaries: Map<Text, Summary>) -> Text {
   var rows = List<List<Text>>()
-  for (file, outcome) in outcomes {
-    :measured(measured) = outcome else continue
-    for reason in checks.reasons(PrintedCurve.of(measured), summaries[measured.material]) {
-      rows.push([file, reason_text(reason)])
+  for each in curves {
+    for reason in checks.reasons(each.curve, summaries[each.material]) {
+      rows.push([each.file, reason_text(reason)])
     }
   }
 

@@ -2,6 +2,7 @@ import random
 import ./curve { Degrees }
 import ./plain_groups { PlainStep }
 import ./printouts { rows_of }
+import ./steps { Step }
 
 test loss_cells {
   1.23456, 10                => ["1.234", "12.34"]

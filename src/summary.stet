@@ -2,7 +2,7 @@
 import ./clusters { Onset, Place, Span }
 import ./curve { Amount, Degrees, Mass, Temperature }
 import ./groups { Group }
-import ./report { Measured }
+import ./outcome { Measured }
 
 // A share of a curve's starting mass, in hundredths of a percent.
 pub type Share = i128

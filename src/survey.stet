@@ -2,8 +2,9 @@
 import cores
 import io
 import ./groups { MaxGap }
+import ./outcome { Measured, Outcome }
 import ./range { Range }
-import ./report { Measured, Outcome }
+import ./report
 import ./run_file
 import ./steps { Settings, Step }
 import ./tally { Tallies }
