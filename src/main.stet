@@ -10,7 +10,7 @@ import ./range { Range }
 import ./report
 import ./smoothing { Window }
 import ./steps { Percent, Settings }
-import ./survey
+import ./survey { Plan }
 
 type Jobs = Int where it >= 1, "must be at least 1"
 
@@ -44,11 +44,14 @@ fn is_in_order(from: RangeEnd?, to: RangeEnd?) -> Bool {
   low < high
 }
 
-fn Options.range(self) -> Range {
+fn Options.plan(self) -> Plan {
   var range = Range {}
   if @from is some(from) { range.from = temperature_of(from) }
   if @to is some(to) { range.to = temperature_of(to) }
-  range
+
+  // As a default in Options, --help would show this with nine decimal places.
+  min_loss = @min_loss else steps.default_min_loss
+  Plan { range, settings: Settings { window: @window, min_loss }, max_gap: @max_gap }
 }
 
 fn temperature_of(end: RangeEnd) -> Temperature {
@@ -66,10 +69,7 @@ fn main() -> u8 {
     return io.report(2, "mass-steps: there are no runs in {options.folder}")
   }
 
-  // As a default in Options, --help would show this with nine decimal places.
-  min_loss = options.min_loss else steps.default_min_loss
-  settings = Settings { window: options.window, min_loss }
-  done = survey.run(folder, files, options.range(), settings, options.max_gap)
+  done = survey.run(folder, files, options.plan())
   tables = report.final_tables(done.outcomes, done.tallies, options.max_gap)
   Console.print("\n{tables.trim_end()}")
   if Stdout.flush() is :failed(reason) {

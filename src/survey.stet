@@ -11,6 +11,9 @@ import ./tally { Tallies }
 
 locked port Board = Tallies { add_curve, grouped, snapshot }
 
+// How every run is cut, searched for steps, and grouped with its material's others.
+pub data Plan { range: Range, settings: Settings, max_gap: MaxGap }
+
 // `outcomes` has an entry for each file, in the order that they were given.
 pub data Survey { outcomes: List<(Text, Outcome)>, tallies: Tallies }
 
@@ -27,34 +30,24 @@ fn is_folder(path: Path) -> Bool {
   stat?.kind == :folder
 }
 
-pub fn run(
-  folder: Path,
-  files: [Text],
-  range: Range,
-  settings: Settings,
-  max_gap: MaxGap,
-) -> Survey {
+pub fn run(folder: Path, files: [Text], plan: Plan) -> Survey {
   // No run is left out or listed twice.
   claim result.outcomes.map(entry => entry.0) == files
 
   // The steps that are listed keep the rules, against the total that's listed with them.
   claim every (_, outcome) in result.outcomes { keeps_rules(outcome) }
-  claim every (_, outcome) in result.outcomes { stays_in(range, outcome) }
+  claim every (_, outcome) in result.outcomes { stays_in(plan.range, outcome) }
 
   // Only the runs add to the tallies, and what's returned is just what was gathered from them.
   claim never uses Board.add_curve except [share_out]
   claim gather.calls.size <= 1 and gather returned result
 
-  with Board = Tallies() { gather(folder, files, range, settings, max_gap) }
+  with Board = Tallies() { gather(folder, files, plan) }
 }
 
-fn gather(
-  folder: Path,
-  files: [Text],
-  range: Range,
-  settings: Settings,
-  max_gap: MaxGap,
-) -> Survey {
+// This stands apart from `run` for the sake of its claims. They're about calls to the board, and a
+// claim can't see those from outside the `with` that provides it.
+fn gather(folder: Path, files: [Text], plan: Plan) -> Survey {
   // The tallies that are returned are the board's, once every run is done.
   claim before Board.snapshot() { share_out returned _ }
   claim share_out.calls.size <= 1
@@ -62,17 +55,11 @@ fn gather(
     share_out returned result.outcomes and Board.snapshot returned result.tallies
   }
 
-  outcomes = share_out(folder, files, range, settings, max_gap)
+  outcomes = share_out(folder, files, plan)
   Survey { outcomes, tallies: Board.snapshot() }
 }
 
-fn share_out(
-  folder: Path,
-  files: [Text],
-  range: Range,
-  settings: Settings,
-  max_gap: MaxGap,
-) -> List<(Text, Outcome)> {
+fn share_out(folder: Path, files: [Text], plan: Plan) -> List<(Text, Outcome)> {
   // In whatever order the tasks run, the curves that are added are just those that are listed as
   // measured, each under its own material and as many times as it's listed.
   claim if succeeds {
@@ -85,16 +72,10 @@ fn share_out(
     }
   }
 
-  cores.map(files, file => (file, handle_run(folder, file, range, settings, max_gap)))
+  cores.map(files, file => (file, handle_run(folder, file, plan)))
 }
 
-fn handle_run(
-  folder: Path,
-  file: Str,
-  range: Range,
-  settings: Settings,
-  max_gap: MaxGap,
-) -> Outcome {
+fn handle_run(folder: Path, file: Str, plan: Plan) -> Outcome {
   // A run is either added once, whole and under its own material, or rejected and not added.
   claim match result {
     :measured(measured) =>
@@ -103,10 +84,10 @@ fn handle_run(
   }
 
   claim keeps_rules(result)
-  claim stays_in(range, result)
+  claim stays_in(plan.range, result)
 
-  outcome = measure("{folder}/{file}", range, settings)
-  record(file, outcome, max_gap)
+  outcome = measure("{folder}/{file}", plan.range, plan.settings)
+  record(file, outcome, plan.max_gap)
   outcome
 }
 

@@ -4,7 +4,7 @@ import ./plain_groups
 import ./sample_runs { cooling_run, run_with_steps }
 import ./tally { Grouped }
 
-const usual = Settings { window: 10.0, min_loss: 1 }
+const plan = Plan { range: Range {}, settings: steps.usual, max_gap: 25.0 }
 
 data Sample { file: Text, material: Text, onsets: List<Int> }
 
@@ -65,10 +65,7 @@ fn has_only_whole_curves() -> Bool {
 
 test "whatever the order or the faults, the tallies only ever hold whole curves" {
   with Board = Tallies() {
-    outcomes = always(
-      has_only_whole_curves,
-      () => simulate(() => share_out("runs", files, Range {}, usual, 25.0)),
-    )
+    outcomes = always(has_only_whole_curves, () => simulate(() => share_out("runs", files, plan)))
 
     // A file that couldn't be read is rejected, and every other good one is counted once.
     expect outcomes.map(entry => entry.0) == files
@@ -79,7 +76,7 @@ test "whatever the order or the faults, the tallies only ever hold whole curves"
 }
 
 test "whatever the order, every curve is counted, and the printed tally grows by one each time" {
-  survey = simulate(only: [], () => run("runs", files, Range {}, usual, 25.0))
+  survey = simulate(only: [], () => run("runs", files, plan))
   expect is_for(survey.tallies, samples)
   expect survey.outcomes[2].1 == :rejected("temperature decreases at index 2 (line 5)")
 
