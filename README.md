@@ -1,16 +1,27 @@
 # Parallel Mass Step Finder
 
-Finds the mass-loss steps in a folder of thermogravimetric (TGA) runs, and tallies them by material.
-The curves are shared among all cores. Each material's tally is printed as its curves finish, and
-at the end come tables of the steps, the materials, a summary, the curves to check and the rejected
-runs.
+This program is for labs that do thermogravimetric analysis (TGA), in which a sample is weighed as
+it's heated. You give it a folder of runs, and it finds the *steps* in each, which are the places
+where the sample quickly loses mass. It gives each step's onset, its end and the mass that it lost.
+Then it sums up the steps of each material, and lists the runs that look odd, so that you needn't
+open every curve.
 
 ## Running it
 
-    stet build
-    tmp/main examples
+Each file in the folder is one run. It names its material, and then has a row for each reading, with
+the temperature in °C and the mass in any unit:
 
-That prints the following. The first four lines come in the order that the curves finish.
+    # material: Gypsum
+    temperature,mass
+    25,20.2
+    30,20.198
+
+From the top of this project, build the program, and run it on the four runs in `examples`:
+
+    stet build
+    tmp/main examples --jobs 1
+
+The second command prints this:
 
     gypsum-1.csv: 1 step. Gypsum so far: 1 curve, 1 step, average onsets 115.5 °C
     gypsum-2.csv: rejected: temperature decreases at index 17 (line 20)
@@ -50,6 +61,12 @@ That prints the following. The first four lines come in the order that the curve
     File          Reason
     gypsum-2.csv  temperature decreases at index 17 (line 20)
 
+Each run gets a line as it finishes, with its material's tally so far, and then come the tables.
+Here one run is rejected because its temperature falls, so the exit code is 1.
+
+For your own runs, leave out `--jobs 1`, and they'll be shared among all cores. The runs' lines then
+come in the order that they finish, but the tables are the same.
+
 | Option | Default | What it does |
 |-|-|-|
 | `--from DEGREES` | the run's start | Measures only the readings at this many °C or above. |
@@ -61,19 +78,84 @@ That prints the following. The first four lines come in the order that the curve
 
 It exits with 0 if every run was counted, 1 if any was rejected, 2 if it couldn't start, and 3 if
 its output couldn't be written. A closed pipe, as with `| head`, ends it quietly with 141. It only
-reads the folder that it's given, and changes no file.
+reads the folder that it's given, and changes no file. Read the
+[known limits](#known-limits) before you rely on its numbers.
+
+## What's proved
+
+These hold for every input. A *spike* or a *blip* is a single wrong reading, as
+[Bad readings](#bad-readings) explains.
+
+- **Steps.** The steps found in a curve are in order of temperature, never overlap, and lie within
+  the run's temperatures. Each loses at least `--min-loss` of the starting mass, and together they
+  lose no more than the curve's total loss.
+- **Raising the minimum.** On a curve that the program judges clean and dense, a `--min-loss` above
+  1 gives just the default's steps that lose at least that much.
+- **Cooling.** Readings whose temperature falls are rejected with the index of the first fall, even
+  if that's at a spike or outside the range. Readings that never cool make a curve, as long as those
+  in the range heat up and start with some mass.
+- **Range.** No step starts before `--from` or ends after `--to`, before it's rounded for printing.
+  Until its spikes are left out, a run's curve has just its readings in the range, ends included. Of
+  a hold at `--from`, it has only the last reading. By default it has all of the readings.
+- **Spikes.** Leaving out a curve's spikes keeps all the rest of its readings, in order. It never
+  changes the first reading, the last or the total loss, and a curve whose mass never rises keeps
+  them all.
+- **Blips.** Passing over a curve's blips never changes its first reading, its last or its total
+  loss.
+- **Tallies.** A material's tally counts just the curves that were added for it, each one whole,
+  with all its steps and their onsets. Only the runs add to the tallies, and the final ones are read
+  after every run is done.
+- **Groups.** Every counted step is in exactly one group of its own material. A curve's steps fall
+  into groups in their own order, so no group has two of them. A group's count is the number of its
+  steps, and its average is the mean of their printed onsets, to the nearest tenth.
+- **Curves to check.** A curve's gain is its largest rise from one reading to a later one. A gain of
+  over 2.00% is always a reason to check it, and a curve is never said to lack a step at a
+  temperature outside its run.
+- **Every run counts once.** In whatever order the tasks run, each run is either added once, under
+  the material and with the steps that are listed for it, or rejected with a reason and not added.
+- **Order doesn't matter.** Given the same result for each run, the final tables are the same in
+  whatever order the runs finish.
+
+Each rule is proved of the part of the program that does that job. The proofs rely on Stet's lock to
+keep the tallies, and to make each addition one step. They say nothing about what happens if the
+program panics. Overflow and indexes that the compiler couldn't prove safe are checked at run time,
+and would stop the program.
+
+## What's only tested
+
+- **Finding the real steps.** It's only tested that the steps found are the real ones, and that
+  their numbers are accurate. They're compared with made-up curves whose answers are known, but not
+  with an instrument's. Those have symmetric and lopsided steps, noise, drift, sloping plateaus,
+  brief and gradual buoyancy, bad readings, coarse balances, steps that are near an end or cut off,
+  and windows from 0 to 150 °C.
+- **Judging readings.** It's only tested which readings count as spikes or blips, and which curves
+  count as clean and dense.
+- **Reading files.** Listing the folder's runs, reading their rows and numbering their lines are
+  only tested. So is the rule that a run reads the same once a spreadsheet has saved it. That's
+  tried on generated files with padding and quotes, but not with a real spreadsheet.
+- **Rejecting runs.** It's only tested that a good run is never rejected, and that a run is rejected
+  for a bad first or last reading, for a spike on an end of the range, or for a fault in its file.
+- **The rest of the range.** It's only tested that a range gives the same answers as cutting out the
+  other rows by hand would.
+- **The tables.** Where the groups are cut, and so what `--match` does, is only tested. So are the
+  Summary's losses and ranges, turning a gain into a percentage, and the other reasons to check a
+  curve. The final tables are compared with a plain model's, on generated folders and curves.
+- **The command.** What's printed, its rounding, the options and the exit codes are only tested.
+- **Sharing the work.** It's only tested that the runs are shared among as many cores as `--jobs`
+  allows, and that each printed tally has whole curves and is newer than the last. That's simulated
+  with stalled files, many orders and disk faults, and run on real cores with a thousand runs, and
+  with five thousand of one material.
+- **Joining the parts.** That each part is handed the right data is mostly only tested. For example,
+  it's only tested that all of a file's rows are checked for cooling, that steps are found once the
+  spikes are left out, and that what's tallied and put in the tables for a run is what was measured
+  in its own file.
+
+`stet prove` checks the proofs, and `stet test --scripts` runs the tests.
 
 ## A run's file
 
-Each file in the folder is one run, in UTF-8. Hidden files and subfolders are skipped.
-
-    # material: Gypsum
-    temperature,mass
-    25,20.2
-    30,20.198
-
-Temperature is in °C, and mass is in any unit. Other columns, and other `#` lines above the
-headings, are ignored.
+A run is CSV, in UTF-8. Hidden files and subfolders are skipped. Columns other than `temperature`
+and `mass` are ignored, and so are other `#` lines above the headings.
 
 A spreadsheet may save the file again. Commas and spaces are dropped from the end of the material's
 name, and a line of only commas is a blank line, anywhere. Above the headings, a quoted first cell
@@ -98,9 +180,6 @@ whether an end of the range is a spike, as "Bad readings" says.
 Where several readings are at exactly `--from`, as in a drying hold, the range starts at the last of
 them. A hold at `--to` counts whole, and without `--from` so does one that starts the run.
 
-**A range's ends are best put on plateaus,** since they cut a step just as a run's own ends do. A
-step that's cut loses less, and one that's cut off from its peak shows only in the total.
-
 A run that heats, but has fewer than two different temperatures in the range, is rejected with
 `too few readings in the range`. A bad row or a fall in temperature rejects its run wherever it is,
 and indexes and line numbers are still the file's.
@@ -115,11 +194,8 @@ temperature is still checked, and it keeps its index.
 A *blip* is one reading on a plateau, flat or sloping, that's 0.5% to 2% of the starting mass too
 high or low, and well clear of the noise, with each neighbor at most 10 °C away. It's passed over
 when finding steps, so the run has the steps that it has without that reading. It isn't counted as
-"left out", and totals and gains are from the readings as they stand.
-
-Smaller or longer faults, those with a neighbor that's further away, and those in or right beside a
-step, can't always be told from real losses. They can make a false step, or split or change a real
-one, with no warning. The first and last readings that are measured are never passed over.
+"left out", and totals and gains are from the readings as they stand. The first and last
+readings that are measured are never passed over.
 
 Once spikes are left out, a run is rejected if its first reading is more than 2% lighter than the
 next, or its last is more than 2% heavier than the one before, where the two are at most 10 °C
@@ -128,8 +204,7 @@ apart.
 It's also rejected if its range's first reading is a high spike, or its last is a low one, judged by
 the two neighbors in the file. The 2% is of the range's first reading as it stands. The reasons are
 `the first reading is too heavy` and `the last reading is too light`, each with its line. A file's
-own first and last readings are never spikes. If they're too heavy or too light in this way, that
-can't be told from a real loss, and goes into the total.
+own first and last readings are never spikes.
 
 ## How steps are measured
 
@@ -146,22 +221,10 @@ plateau from where it's down to a fifth of the step's fastest rate over 20 °C, 
 with each span. It has to keep that up for three spans, or for one if it runs into the next step or
 the end of the run.
 
-So a slow loss stays in the step if it's faster than that, shorter, or fades sooner. So does one
-that's small enough to be noise, which by default is at most 0.25% on each side. And a real tail is
-left out if it's that slow, steady and long. Where two broad steps' tails meet, or in a noisy run, a
-little of a tail can pass for a plateau.
-
-Smoothing widens a step that's sharp compared with the window. Its onset can come early, and its end
-late, by up to a quarter of the window, so only compare onsets that were found with the same one.
-Noise narrows a step that's broad and shallow. With 0.05% of noise, the onset of a 5% step that's
-200 °C wide comes about 20 °C late by default, and about right at `--window 40`.
-
-Raising `--min-loss` above 1 allows for more noise, which can merge close steps. But on a clean,
-dense curve it only drops the smaller steps, however sharp the corners are. *Dense* means at least
-40 readings, at most 5 °C apart on average. *Clean* means that the noise has a standard deviation
-under about 0.06% of the starting mass, and that the balance's ticks are at most 0.1%. Sudden drops
-pass for ticks if there are twenty or so, or four equal ones where every change is a multiple of
-theirs. They don't if they're over 2.5% and at least `--min-loss`, and the mass never rises.
+On a clean, dense curve, raising `--min-loss` above 1 only drops the smaller steps, however sharp
+the corners are. *Dense* means at least 40 readings, at most 5 °C apart on average. *Clean* means
+that the noise has a standard deviation under about 0.06% of the starting mass, and that the
+balance's ticks are at most 0.1%.
 
 ## Groups, and curves to check
 
@@ -175,11 +238,6 @@ has two steps of one curve, it's cut where the most curves have steps of that pi
 On a tie, that's at the widest gap, and then the coolest. The pieces are the material's *groups*,
 coolest first, and the average onsets are theirs. A run's line groups just the curves counted so
 far.
-
-Close steps whose onsets overlap between runs make extra groups. One run with steps at 300 and
-310 °C, and another at 312 and 322, give three groups, and the middle one mixes a second step with a
-first. Overlap takes time too. Five thousand runs of one material take under a second if their steps
-are well apart, and about 15 seconds if each has ten steps at random temperatures.
 
 **Summary** has a row for each group, with its average, lowest and highest onset, and its average,
 least and most % lost. The row `other` is for the loss in no step, over all the material's curves.
@@ -202,73 +260,51 @@ Step numbers are the curve's own. A file's reasons go group by group, with the l
 
 ## Known limits
 
-- A stray quote mark in a row, as in the note `1/2" pan`, rejects the run. So does one in a comment
-  whose first cell is quoted. A spreadsheet mends the quoting, so the run counts once it has been
-  saved again.
-- Four or more equal sudden drops look just like a coarse balance's ticks, and are taken for them
-  within the limits above. A high `--min-loss` can then merge them.
+Most of these give no warning of their own.
 
-## What's proved, and what's only tested
+**Files**
+- A link to a run, or a backup of it such as `a.csv~`, counts as another run.
+- A file that's cut off inside its last mass counts as whole. If `600,60` is cut to `600,6`, the
+  missing mass goes into the total.
+- Ditto marks in an ignored column swallow readings. As CSV has it, all that's between one `"` and
+  the next is a single cell.
+- A stray quote mark in a row, as in the note `1/2" pan`, rejects the run. So does one after a
+  comment's quoted first cell. A spreadsheet mends the quoting, so such a run counts once it has
+  been saved again.
 
-Proved, for every input:
-- **Steps.** The steps found in a curve are in order of temperature, never overlap, and lie within
-  the run's temperatures. Each loses at least `--min-loss` of the starting mass, and together they
-  lose no more than the curve's total loss. That the real steps are found, and measured accurately,
-  is only tested.
-- **Raising the minimum.** On a curve that's judged clean and dense, a `--min-loss` above 1 gives
-  just the default's steps that lose at least that much. Which curves are judged so is only tested.
-- **Cooling.** A run whose temperature falls is rejected with the index of the first fall, unless a
-  bad row comes first. That holds at a spike, and outside the range. Readings that never cool make a
-  curve, as long as those in the range heat up and start with some mass. The run can still be
-  rejected for other reasons, and those are only tested.
-- **Range.** No step starts before the range or ends after it, though rounding to a tenth can print
-  it just outside. Before spikes are left out, a run's curve has just its readings in the range,
-  ends included, but for a hold at `--from`, of which it has only the last. By default it has all of
-  them. It's only tested that a spike on an end rejects the run, and that every other answer is what
-  cutting out the rest by hand would give.
-- **Spikes.** Leaving out a curve's spikes keeps all the rest of its readings, in order. It never
-  changes the first reading, the last or the total loss, and a curve whose mass never rises keeps
-  them all. Which readings count as spikes is only tested.
-- **Blips.** Passing over them never changes the first reading, the last or the total loss. Which
-  readings are passed over is only tested.
-- **Tallies.** A material's tally counts just the curves that were added for it, each one whole,
-  with all its steps and their onsets. Only the runs add to the tallies, and the final ones are read
-  after every run is done.
-- **Groups.** Every counted step is in exactly one group of its own material. A curve's steps fall
-  into groups in their own order, so no group has two of them. A group's count is the number of its
-  steps, and its average is the mean of their printed onsets, to the nearest tenth. Where the groups
-  are cut, and so what `--match` does, is only tested.
-- **Curves to check.** A curve's gain is its largest rise from one reading to a later one. A gain of
-  over 2.00% is always a reason to check it, and a curve is never said to lack a step at a
-  temperature outside its run. Turning a gain into a percentage is only tested, as are the other
-  reasons.
-- **Every run counts once.** In whatever order the tasks run, each run is either added once, under
-  the material and with the steps that are listed for it, or rejected with a reason and not added.
-  That a good run is never rejected is only tested.
-- **Order doesn't matter.** Given the same result for each run, the final tables are the same in
-  whatever order the runs finish.
+**Wrong readings**
+- One wild last temperature, such as 999999, hides every step.
+- A fault that's smaller or longer than a spike or a blip can't always be told from a real loss. Nor
+  can one whose neighbor is over 10 °C away, or one that's in or right beside a step. It can make a
+  false step, or split or change a real one.
+- If a file's own first reading is too heavy, or its last is too light, that can't be told from a
+  real loss, and goes into the total.
 
-Each rule is proved of the part of the program that does that job. That each part is handed the
-right data is mostly only tested. For example, it's only tested that all of a file's rows are
-checked for cooling, that steps are found once the spikes are left out, and that what's tallied and
-put in the tables for a run is what was measured in its own file.
+**Steps**
+- A slow wobble of 0.1% on a sloping plateau can make steps of 2%.
+- A gain that's too small to be listed can hide a small step. After a gain of 1.9%, a drop of 2.5%
+  makes none.
+- A range's ends cut a step just as a run's own ends do, so they're best put on plateaus. A step
+  that's cut loses less, and one that's cut off from its peak shows only in the total.
+- A slow loss stays in the step beside it if it's too fast or too short to be a plateau, or fades
+  too soon. So does one that's small enough to be noise, which by default is at most 0.25% on each
+  side. A real tail is left out if it's as slow, steady and long as a plateau. Where two broad
+  steps' tails meet, or in a noisy run, a little of a tail can pass for one.
+- Smoothing widens a step that's sharp compared with the window. Its onset can come early, and its
+  end late, by up to a quarter of the window, so only compare onsets that were found with the same
+  one.
+- Noise narrows a step that's broad and shallow. With 0.05% of noise, the onset of a 5% step that's
+  200 °C wide comes about 20 °C late by default, and about right at `--window 40`.
+- `--min-loss` also limits how much is taken for noise. A very low one can break a noisy step into
+  many, and one above 1 can merge close steps on a noisy, coarse or sparse curve.
+- Four or more equal sudden drops are taken for a coarse balance's ticks, if every change in mass is
+  a multiple of theirs. So are twenty or so of any sizes. A high `--min-loss` can then merge them.
+  They aren't taken for ticks if they're over 2.5% and at least `--min-loss`, and the mass never
+  rises.
 
-The proofs rely on Stet's lock to keep the tallies, and to make each addition one step. They say
-nothing about what happens if the program panics. Overflow and indexes that the compiler couldn't
-prove safe are checked at run time, and would stop the program.
-
-Only tested:
-- That the steps found are the real ones, and their numbers are accurate. They're compared with
-  made-up curves whose answers are known, but not with an instrument's. Those have symmetric and
-  lopsided steps, noise, drift, sloping plateaus, brief and gradual buoyancy, bad readings, coarse
-  balances, steps that are near an end or cut off, and windows from 0 to 150 °C.
-- Listing the folder's runs, reading their rows, and numbering their lines.
-- That a run reads the same once a spreadsheet has saved it. That's tried on generated files with
-  padding and quotes, but not with a real spreadsheet.
-- What's printed, its rounding, the options and the exit codes. The final tables are compared with a
-  plain model's, on generated folders and curves. That includes where the groups are cut, the
-  Summary's losses and ranges, and To check.
-- That the runs really are shared among as many cores as `--jobs` allows, and that each printed
-  tally has whole curves and is newer than the last. That's simulated with stalled files, many
-  orders and disk faults, and run on real cores with a thousand runs, and with five thousand of one
-  material.
+**Groups**
+- Close steps whose onsets overlap between runs make extra groups. One run with steps at 300 and
+  310 °C, and another at 312 and 322, give three groups, and the middle one mixes a second step with
+  a first.
+- Such overlap takes time too. Five thousand runs of one material take under a second if their steps
+  are well apart, and about 15 seconds if each has ten steps at random temperatures.

@@ -77,6 +77,19 @@ test "it prints each tally as it changes, and then the tables" with scenarios {
   })
 }
 
+const readme: [u8] = embed "../README.md"
+const examples = embed "../examples/"
+
+test "README.md's example prints just what it shows" with scenarios {
+  below = readme.utf8_lossy().cut_text("The second command prints this:\n\n").1 else ""
+  shown = below.cut_text("\nEach run gets").0.lines().map(line => "{line.trim_prefix("    ")}\n")
+  with_tool(() => {
+    for (name, text) in examples { write_file("examples/{name}", text) }
+    expect run_command("examples --jobs 1")
+      == CommandResult { exit_code: 1, stdout: shown.join("") }
+  })
+}
+
 test "a file that can't be read is rejected, and the others are still counted" with scenarios {
   with_tool(() => {
     write_file("runs/photo.jpg", [0xff, 0xd8])
