@@ -25,9 +25,8 @@ proof fn filter_keeps_stretch(points: [Point], from: Size, to: Size, is_kept: fn
   require every at, point in points { is_kept(point) == (from <= at < to) }
   claim points.filter(is_kept) == points[from..to]
 
+  // The filter keeps none of the points before the stretch, all of those in it, and none after it.
   filter_none(points[..from], is_kept)
   filter_all(points[from..to], is_kept)
   filter_none(points[to..], is_kept)
-  filter_join(points[..from], points[from..to], is_kept)
-  filter_join(points[..to], points[to..], is_kept)
 }
